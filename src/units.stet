@@ -1,0 +1,85 @@
+// The four kinds of quantity in a schedule, and how they're made from the numbers that it holds.
+//
+// Degrees are counted in ticks. A millionth of a degree is 9 ticks in Celsius and 5 in Fahrenheit,
+// so any number in either scale is a whole number of ticks, and converting never rounds.
+
+// A number as a schedule writes it.
+pub type Number = Decimal(6)
+
+const units_in_one = 1_000_000  // This is the Number 1, in its own units.
+
+// `zero` is the scale's zero, in ticks above absolute zero.
+pub table Scale | letter: Str | ticks_per_degree: Int | zero: Int {
+  celsius       | "C"         | 9_000_000             | 2_458_350_000  // 273.15 degrees
+  fahrenheit    | "F"         | 5_000_000             | 2_298_350_000  // 459.67 degrees
+}
+
+pub table TimeUnit | seconds: Int {
+  hour             | 3600
+  minute           | 60
+  second           | 1
+}
+
+// Counted up from absolute zero.
+pub data Temperature { ticks: Int } where ticks >= 0
+
+pub data Difference { ticks: Int }
+pub data Rate { ticks_per_hour: Int }
+pub data Time { microseconds: Int }
+
+pub table OutOfRange  | message: Str {
+  below_absolute_zero | "this temperature is below absolute zero"
+  too_large           | "this value is too large to work with"
+}
+
+// Brings an exact result back to the size that a quantity holds.
+pub fn fit(exact: i128) -> Int { Int.of(exact) else fail OutOfRange.too_large }
+
+pub fn Temperature.of_ticks(ticks: i128) -> Temperature {
+  if ticks < 0 { fail OutOfRange.below_absolute_zero }
+  Temperature { ticks: fit(ticks) }
+}
+
+fn ticks_in(degrees: Number, scale: Scale) -> i128 {
+  i128(degrees.units) * (scale.ticks_per_degree / units_in_one)
+}
+
+pub fn temperature(degrees: Number, scale: Scale) -> Temperature {
+  Temperature.of_ticks(scale.zero + ticks_in(degrees, scale))
+}
+
+pub fn difference(degrees: Number, scale: Scale) -> Difference {
+  Difference { ticks: fit(ticks_in(degrees, scale)) }
+}
+
+pub fn rate(degrees: Number, scale: Scale, per: TimeUnit) -> Rate {
+  Rate { ticks_per_hour: fit(ticks_in(degrees, scale) * (TimeUnit.hour.seconds / per.seconds)) }
+}
+
+pub fn time(count: Number, unit: TimeUnit) -> Time {
+  Time { microseconds: fit(i128(count.units) * unit.seconds) }
+}
+
+// Temperatures in the two scales are as far apart as F = 9/5 C + 32 says.
+pub proof fn temperatures_convert(c: Number, f: Number) {
+  require temperature(c, :celsius) succeeds, temperature(f, :fahrenheit) succeeds
+
+  claim temperature(c, :celsius).ticks - temperature(f, :fahrenheit).ticks
+    == 9 * c.units + 5 * Number(32).units - 5 * f.units
+}
+
+// Differences go by F = 9/5 C, with no offset.
+pub proof fn differences_convert(c: Number, f: Number) {
+  require difference(c, :celsius) succeeds, difference(f, :fahrenheit) succeeds
+
+  claim difference(c, :celsius).ticks - difference(f, :fahrenheit).ticks
+    == 9 * c.units - 5 * f.units
+}
+
+// A rate is its rise, once for each unit of time in an hour.
+pub proof fn rates_convert_like_rises(degrees: Number, scale: Scale, per: TimeUnit) {
+  require rate(degrees, scale, per) succeeds
+
+  claim rate(degrees, scale, per).ticks_per_hour * per.seconds
+    == difference(degrees, scale).ticks * 3600
+}
