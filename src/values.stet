@@ -1,0 +1,91 @@
+// What an expression can be worth, and which kinds of value can be added or subtracted.
+import ./units { Difference, OutOfRange, Rate, Temperature, Time, fit }
+
+pub type Value = temperature(Temperature) | difference(Difference) | rate(Rate) | time(Time)
+
+pub table Kind | noun: Str                  | example: Str {
+  temperature  | "a temperature"            | "1000C"
+  difference   | "a temperature difference" | "delta 10C"
+  rate         | "a rate"                   | "100C/h"
+  time         | "a time"                   | "15min"
+}
+
+pub fn Value.kind(self) -> Kind {
+  match self {
+    :temperature(_) => :temperature
+    :difference(_) => :difference
+    :rate(_) => :rate
+    :time(_) => :time
+  }
+}
+
+// The value in its kind's smallest unit.
+fn Value.amount(self) -> Int {
+  match self {
+    :temperature(it) => it.ticks
+    :difference(it) => it.ticks
+    :rate(it) => it.ticks_per_hour
+    :time(it) => it.microseconds
+  }
+}
+
+pub type Operator = plus | minus
+
+// The kind of the answer, or none if the operation has no meaning.
+table result_kind(left: Kind, operator: Operator, right: Kind) -> Kind? {
+  :temperature | :minus | :temperature => :difference
+  :temperature | _      | :difference  => :temperature
+  :difference  | :plus  | :temperature => :temperature
+  :difference  | _      | :difference  => :difference
+  :rate        | _      | :rate        => :rate
+  :time        | _      | :time        => :time
+  _            | _      | _            => none
+}
+
+pub data Mismatch { left: Kind, operator: Operator, right: Kind }
+
+pub fn Mismatch.message(self) -> Text {
+  match (@left, @operator, @right) {
+    (:temperature, :plus, :temperature) =>
+      "can't add two temperatures; to raise one, add a difference, as in `1000C + delta 10C`"
+    (_, :plus, _) => "can't add {@right.noun} to {@left.noun}"
+    (_, :minus, _) => "can't subtract {@right.noun} from {@left.noun}"
+  }
+}
+
+pub fn combine(left: Value, operator: Operator, right: Value) -> Value fails Mismatch | OutOfRange {
+  // Subtracting two temperatures gives their difference, and adding them is an error.
+  claim if left is :temperature(a) and right is :temperature(b) {
+    match operator {
+      :minus => succeeds and result is :difference(gap) and gap.ticks == a.ticks - b.ticks
+      :plus => fails Mismatch
+    }
+  }
+
+  // No sum gives a temperature unless it has exactly one, and a difference to move it by.
+  claim if succeeds and result is :temperature(_) {
+    (left is :temperature(_) and right is :difference(_))
+      or (left is :difference(_) and operator is :plus and right is :temperature(_))
+  }
+
+  // Nothing is rounded.
+  claim if succeeds {
+    result.amount()
+      == left.amount() + if operator is :plus { right.amount() } else { -right.amount() }
+  }
+
+  kind = result_kind(left.kind(), operator, right.kind())
+    else fail Mismatch { left: left.kind(), operator, right: right.kind() }
+
+  exact = match operator {
+    :plus => i128(left.amount()) + right.amount()
+    :minus => i128(left.amount()) - right.amount()
+  }
+
+  match kind {
+    :temperature => :temperature(Temperature.of_ticks(exact))
+    :difference => :difference(Difference { ticks: fit(exact) })
+    :rate => :rate(Rate { ticks_per_hour: fit(exact) })
+    :time => :time(Time { microseconds: fit(exact) })
+  }
+}
