@@ -1,0 +1,40 @@
+fn alone(line: Str) -> Statement? { read(line, Names()) }
+
+fn mistake_in(line: Str) -> Text {
+  _ = alone(line) catch words.Mistake(mistake) { return mistake.message }
+  "no mistake"
+}
+
+test "each kind of line is read" {
+  boiling = units.temperature(100, :celsius)
+  slow = units.rate(50, :celsius, :hour)
+  expect alone("let boiling_2=212F") == Statement.name("boiling_2", :temperature(boiling))
+  expect alone("kiln top 212F") == Statement.top(boiling)
+  expect alone("kiln heating 90F/h") == Statement.heating(slow)
+  expect alone("kiln cooling 50C/h") == Statement.cooling(slow)
+  expect alone("start at 100\u{a0}°C") == Statement.start(boiling)
+  expect alone("\tramp to 100C at 90F/h  # gently") == Statement.step(:ramp(boiling, slow))
+  expect alone("cool to 212F at 50C/h") == Statement.step(:cool(boiling, slow))
+  expect alone("hold for 1h") == Statement.step(:hold(units.time(60, :minute)))
+  expect alone(each("", "  ", "# ramp to 5000C")) is none
+}
+
+test "a mistake says what was expected" {
+  expect mistake_in("ramps to 100C")
+    == "expected `kiln`, `let`, `start`, `ramp`, `hold` or `cool`, but found `ramps`"
+  expect mistake_in("kiln max 1300C") == "expected `top`, `heating` or `cooling`, but found `max`"
+  expect mistake_in("let at = 5C") == "expected a name, but found `at`"
+  expect mistake_in("let cone-6 = 5C") == "expected `=`, but found `-6`"
+  expect mistake_in("ramp to at 50C/h") == "expected a value, but found `at`"
+  expect mistake_in("cool to 100C") == "expected `at`, but the line ends"
+  expect mistake_in("hold for 1h hold for 2h") == "expected the end of the line, but found `hold`"
+}
+
+test "each place takes one kind of value" {
+  expect mistake_in("ramp to 100C at 50C")
+    == "expected a rate, such as `100C/h`, but this is a temperature"
+  expect mistake_in("hold for 50C/h") == "expected a time, such as `15min`, but this is a rate"
+  expect mistake_in("kiln top delta 1300C")
+    == "expected a temperature, such as `1000C`, but this is a temperature difference; "
+      + "to lower a temperature, subtract a difference, as in `1000C - delta 10C`"
+}
