@@ -1,0 +1,108 @@
+// Runs a schedule from top to bottom, and returns its curve or its first mistake.
+import ./expression
+import ./firing { Curve, Kiln, Refusal }
+import ./statement { Statement }
+import ./units { Rate, Temperature }
+import ./values
+import ./words { Mistake }
+
+const default_start_celsius: units.Number = 20
+
+pub type Rejection = at_line(number: Int, line: Text, message: Text) | no_steps
+
+pub fn run(source: [u8]) -> Curve fails Rejection {
+  // No refusal is passed over on the way to a curve.
+  claim if succeeds { Curve.add never failed }
+
+  var interpreter = Interpreter {}, number = 0
+  for raw in (source.strip_prefix("\u{feff}") else source).split('\n') {
+    number += 1
+    line = raw.trim()
+    interpreter.run_line(line) catch problem {
+      message = match problem {
+        Mistake(it) => it.message
+        Refusal(it) => it.message()
+        values.Mismatch(it) => it.message()
+        units.OutOfRange(it) => Text(it.message)
+        firing.TooLong(_) => "the firing would last too long to work out"
+      }
+
+      fail Rejection.at_line(number, line.utf8_lossy(), message)
+    }
+  }
+
+  curve = take interpreter.curve else fail Rejection.no_steps
+  if curve.steps.is_empty() { fail Rejection.no_steps }
+  curve
+}
+
+type Interpreter {
+  names: expression.Names = Map(),
+  top: Temperature? = none,
+  heating: Rate? = none,
+  cooling: Rate? = none,
+
+  // `start` or the first step begins this. All three limits are set by then, and none can be set
+  // twice, so no step is ever checked against a limit that later changes.
+  curve: Curve? = none,
+}
+
+fn Interpreter.run_line(edit self, line: [u8]) {
+  text = line.utf8() else fail Mistake { message: "this line isn't UTF-8; save the file as UTF-8" }
+  if statement.read(text, @names) is some(found) { @apply(found) }
+}
+
+fn Interpreter.apply(edit self, next: Statement) {
+  match next {
+    :name(name, value) => {
+      if @names.has(name) { fail Mistake { message: "`{name}` already names a value" } }
+      @names[name] = value
+    }
+    :top(top) => declare(edit @top, "top", top)
+    :heating(rate) => declare(edit @heating, "heating", above_zero(rate))
+    :cooling(rate) => declare(edit @cooling, "cooling", above_zero(rate))
+    :start(start) => {
+      if @curve is not none {
+        fail Mistake { message: "`start` can only come once, before the first step" }
+      }
+
+      @curve = Curve.new(@kiln(), start)
+    }
+    :step(step) => {
+      if @curve is none { @curve = curve_from_default_start(@kiln()) }
+      edit curve = @curve else never
+      curve.add(step)
+    }
+  }
+}
+
+fn declare<T>(edit limit: T?, word: Str, take value: T) {
+  if limit is not none {
+    fail Mistake { message: "`kiln {word}` has already been declared" }
+  }
+
+  limit = value
+}
+
+fn above_zero(rate: Rate) -> Rate {
+  if rate.ticks_per_hour <= 0 { fail Refusal.rate_not_positive }
+  rate
+}
+
+fn Interpreter.kiln(self) -> Kiln {
+  Kiln {
+    top: @top else fail undeclared("top 1300C"),
+    heating: @heating else fail undeclared("heating 300C/h"),
+    cooling: @cooling else fail undeclared("cooling 200C/h"),
+  }
+}
+
+fn undeclared(example: Str) -> Mistake {
+  Mistake { message: "a limit has to be declared before this line, as in `kiln {example}`" }
+}
+
+fn curve_from_default_start(kiln: Kiln) -> Curve {
+  Curve.new(kiln, units.temperature(default_start_celsius, :celsius)) catch Refusal(refusal) {
+    fail Mistake { message: "there's no `start`, and the default of {refusal.message()}" }
+  }
+}

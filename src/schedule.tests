@@ -1,0 +1,91 @@
+import ./show
+
+const kiln = "kiln top 1300C\nkiln heating 300C/h\nkiln cooling 360F/h\n"
+
+// Returns the curve's points in Celsius, or else the rejection.
+fn outcome(source: [u8]) -> Text {
+  curve = run(source) catch rejection {
+    :at_line(number, _, message) = rejection else return "no steps"
+    return "{number}: {message}"
+  }
+
+  curve.points
+    .map(point => "{show.clock(point.elapsed)} {show.reading(point.temperature, :celsius)}")
+    .join(", ")
+}
+
+test "a schedule with names and both scales becomes a curve" {
+  steps = """
+    let peak = 1868F
+    let slow = 180F/h
+    ramp to peak at slow
+    hold for 15min
+    cool to peak - delta 90F at slow + 100C/h
+    """
+  expect outcome(kiln + steps) == "0:00:00 20.0, 10:00:00 1020.0, 10:15:00 1020.0, 10:30:00 970.0"
+}
+
+test "a schedule may choose its start" {
+  expect outcome(kiln + "start at 212F\ncool to 0C at 50C/h") == "0:00:00 100.0, 2:00:00 0.0"
+  expect outcome(kiln + "start at 1301C")
+    == "4: 1301°C (2373.8°F) is above the kiln's top temperature of 1300°C (2372°F)"
+  expect outcome(kiln + each("start at 20C", "hold for 1h") + "\nstart at 20C")
+    == "5: `start` can only come once, before the first step"
+  expect outcome(kiln.replace("1300C", "10C") + "hold for 1h")
+    == "4: there's no `start`, and the default of 20°C (68°F) is above the kiln's top temperature "
+      + "of 10°C (50°F)"
+}
+
+test "a broken limit is reported at its line, counting blanks and comments" {
+  warm = kiln + "\n# Warm up.\nramp to 500C at 100C/h\n"
+  expect outcome(warm + "ramp to 2400F at 100C/h\nnonsense")
+    == "7: 1315.6°C (2400°F) is above the kiln's top temperature of 1300°C (2372°F)"
+  expect outcome(warm + "ramp to 600C at 10F/min")
+    == "7: 333.3°C/h (600°F/h) is faster than the kiln's heating limit of 300°C/h (540°F/h)"
+  expect outcome(warm + "cool to 100C at 250C/h")
+    == "7: 250°C/h (450°F/h) is faster than the kiln's cooling limit of 200°C/h (360°F/h)"
+  expect outcome(warm + "cool to 950F at 50C/h")
+    == "7: can't cool from 500°C (932°F) to a hotter target, 510°C (950°F); use `ramp` to go up"
+  expect outcome(warm + "ramp to 900F at 50C/h")
+    == "7: can't ramp from 500°C (932°F) to a colder target, 482.2°C (900°F); use `cool` to go down"
+}
+
+test "each limit is declared once, before it's needed" {
+  limit = each(kiln.lines())
+  word = limit.words().get(1) else panic("a limit has three words")
+  expect outcome(kiln + "hold for 1h\n" + limit) == "5: `kiln {word}` has already been declared"
+  expect outcome(kiln.replace(limit, "") + "hold for 1h\n" + limit)
+    .starts_with("4: a limit has to be declared before this line, as in `kiln {word} ")
+}
+
+test "a limit on a rate is above zero" {
+  expect outcome(each("kiln heating 0C/h", "kiln cooling -200C/h"))
+    == "1: a rate has to be above zero, even for cooling"
+}
+
+test "a bad value is rejected even if it's never used" {
+  expect outcome("let a = 10C + 50F")
+    == "1: can't add two temperatures; to raise one, add a difference, as in `1000C + delta 10C`"
+  expect outcome("let a = delta 5C - 10C")
+    == "1: can't subtract a temperature from a temperature difference"
+  expect outcome("let a = 10C + 5min") == "1: can't add a time to a temperature"
+  expect outcome("let a = -500F") == "1: this temperature is below absolute zero"
+  expect outcome("let a = 1h\nlet a = 1h") == "2: `a` already names a value"
+  expect outcome("let a = a") == "1: `a` hasn't been named by an earlier `let`"
+}
+
+test "a firing that's too long to count is rejected" {
+  expect outcome(kiln + "hold for 2000000000h\n".repeat(2))
+    == "5: the firing would last too long to work out"
+}
+
+test "a schedule needs a step" {
+  expect outcome(each("", "# nothing", kiln, kiln + "start at 20C")) == "no steps"
+}
+
+test "a file from Windows is read, if it's UTF-8" {
+  windows = "\u{feff}" + (kiln + "hold for 1h\n").replace("\n", "\r\n")
+  expect outcome(windows) == "0:00:00 20.0, 1:00:00 20.0"
+  expect outcome(concat([kiln, "start at 20", [0xb0], "C"]))
+    == "4: this line isn't UTF-8; save the file as UTF-8"
+}
