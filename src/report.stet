@@ -1,0 +1,37 @@
+// The text that the command prints, for a curve or for a rejection.
+import printf
+import unicode
+import ./firing { Curve, Point, Step }
+import ./schedule { Rejection }
+import ./show
+
+// Each row is the moment when its step ends.
+pub fn curve_table(curve: Curve) -> Text {
+  var rows: List<List<Text>> = [["Elapsed", "°C", "°F", "After"], row(curve.points[0], "start")]
+  for i, step in curve.steps { rows.push(row(curve.points[i + 1], describe(step))) }
+  unicode.format_table(rows, [:right, :right, :right, :left])
+}
+
+fn row(point: Point, description: Str) -> List<Text> {
+  celsius = show.reading(point.temperature, :celsius)
+  fahrenheit = show.reading(point.temperature, :fahrenheit)
+  [show.clock(point.elapsed), celsius, fahrenheit, description]
+}
+
+fn describe(step: Step) -> Text {
+  match step {
+    :ramp(_, rate) => "ramp at {show.rate(rate)}"
+    :hold(time) => "hold for {show.clock(time)}"
+    :cool(_, rate) => "cool at {show.rate(rate)}"
+  }
+}
+
+pub fn rejection_message(file_name: Str, rejection: Rejection) -> Text {
+  lines: List<Text> = match rejection {
+    :at_line(number, line, message) => ["{file_name}:{number}: {message}", "  {number} | {line}"]
+    :no_steps => ["{file_name}: the schedule has no `ramp`, `hold` or `cool` step"]
+  }
+
+  // Schedules come from other people, so nothing that's quoted from one may act on the terminal.
+  lines.map(line => printf.replace_control_chars(line.replace("\t", " "))).join("\n")
+}
