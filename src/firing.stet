@@ -115,6 +115,11 @@ pub fn Curve.add(edit self, step: Step) fails Refusal | TooLong {
   // A step is refused if it breaks a rule, and only then.
   claim (fails Refusal) == not is_allowed(@kiln, (old self).end().temperature, step)
 
+  // It only gives up if no Time is long enough to hold the step's end.
+  claim if fails TooLong(_) {
+    every end: Point { not leads_to((old self).end(), step, end) }
+  }
+
   claim @kiln == old @kiln
   claim if succeeds {
     @steps == old @steps + [step] and @points == old @points + [@end()]
