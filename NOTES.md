@@ -21,3 +21,18 @@
    and adding them is an error.
 6. The curve is the one that I wrote: each step in order, ending at its target, after the time that
    its rate or its hold calls for.
+
+## Other rules
+- Only the first mistake in a schedule is reported, on standard error.
+- A ramp or a cool to the present temperature, and a hold of zero, are allowed and take no time. Such
+  a step's rate still has to keep to the limit.
+- The start can't be above the top temperature. Cooling may go below the start.
+- A temperature below absolute zero is an error, even partway through a sum or in an unused name.
+- A name is an ASCII letter followed by letters, digits or `_`, and its case matters. It can be given
+  only once, and can't be `to`, `at`, `for` or `delta`.
+- Keywords and units of time are in lower case. `C` and `F` may be in either, with or without `°`.
+- A number with more than six decimal places is rejected, and never rounded. So is a value that's too
+  large to hold exactly: about a trillion degrees, or 292,000 years for a time or a whole firing.
+- A message, or a rate in the table, gets more decimal places if two values would otherwise look the
+  same, or the rate would look like zero.
+- A schedule is UTF-8. A byte-order mark, CR LF and no-break spaces are accepted.
