@@ -36,3 +36,5 @@
 - A message, or a rate in the table, gets more decimal places if two values would otherwise look the
   same, or the rate would look like zero.
 - A schedule is UTF-8. A byte-order mark, CR LF and no-break spaces are accepted.
+- A line ends with LF or CR LF. Any other line break in the middle of one is rejected, even in a
+  comment: a lone CR, a vertical tab, a form feed, U+0085, U+2028 or U+2029.

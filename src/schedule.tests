@@ -89,3 +89,24 @@ test "a file from Windows is read, if it's UTF-8" {
   expect outcome(concat([kiln, "start at 20", [0xb0], "C"]))
     == "4: this line isn't UTF-8; save the file as UTF-8"
 }
+
+test "a stray line break can't hide a step in a comment, or join two lines" {
+  stray = each("\r", "\u{b}", "\u{c}", "\u{85}", "\u{2028}", "\u{2029}")
+  (first, second) = each(
+    ("ramp to 100C at 100C/h # a", "ramp to 2000C at 100C/h"),
+    ("ramp to 100C at 100C/h", "ramp to 2000C at 100C/h"),
+    ("# a", "hold for 1h\nhold for 2h"),
+    ("hold for 1h", "30min"),
+  )
+  expect outcome(kiln + first + stray + second)
+    == "4: this line has a stray line break in it; end each line with LF or CR LF"
+}
+
+test "a carriage return at either end of a line, or any language in a comment, does no harm" {
+  steps = each(
+    "hold for 1h # a\r\r\nhold for 1h\r",
+    "hold for 1h # a\n\rhold for 1h",
+    "hold for 1h #\tÅ … 釉\n\u{c}\nhold for 1h",
+  )
+  expect outcome(kiln + steps) == "0:00:00 20.0, 1:00:00 20.0, 2:00:00 20.0"
+}
