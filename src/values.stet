@@ -53,6 +53,33 @@ pub fn Mismatch.message(self) -> Text {
   }
 }
 
+// The claims don't use `amount`, since they'd then share a slip in it.
+spec fn size_of(value: Value) -> Int {
+  match value {
+    :temperature(it) => it.ticks
+    :difference(it) => it.ticks
+    :rate(it) => it.ticks_per_hour
+    :time(it) => it.microseconds
+  }
+}
+
+spec fn exact_answer(left: Int, operator: Operator, right: Int) -> Int {
+  if operator is :plus { left + right } else { left - right }
+}
+
+// Where a temperature ends up, in ticks, if the sum is of one and a difference to move it by.
+spec fn moved_temperature(left: Value, operator: Operator, right: Value) -> Int? {
+  match (left, operator, right) {
+    (:temperature(from), _, :difference(by)) => exact_answer(from.ticks, operator, by.ticks)
+    (:difference(by), :plus, :temperature(from)) => from.ticks + by.ticks
+    else => none
+  }
+}
+
+spec fn are_alike(left: Value, right: Value) -> Bool {
+  (left, right) is (:difference(_), :difference(_)) | (:rate(_), :rate(_)) | (:time(_), :time(_))
+}
+
 pub fn combine(left: Value, operator: Operator, right: Value) -> Value fails Mismatch | OutOfRange {
   // Subtracting two temperatures gives their difference, and adding them is an error.
   claim if left is :temperature(a) and right is :temperature(b) {
@@ -62,6 +89,32 @@ pub fn combine(left: Value, operator: Operator, right: Value) -> Value fails Mis
     }
   }
 
+  // A temperature plus or minus a difference is a temperature, unless no such temperature exists.
+  claim if moved_temperature(left, operator, right) is some(ticks) {
+    if ticks < 0 {
+      fails OutOfRange.below_absolute_zero
+    } else if units.fits(ticks) {
+      succeeds and result is :temperature(moved) and moved.ticks == ticks
+    } else {
+      fails OutOfRange.too_large
+    }
+  }
+
+  // Two differences, two rates or two times give another of their kind.
+  claim if are_alike(left, right) {
+    if units.fits(exact_answer(size_of(left), operator, size_of(right))) {
+      succeeds and are_alike(result, left)
+    } else {
+      fails OutOfRange.too_large
+    }
+  }
+
+  // Every other sum is an error.
+  claim (left, right) is (:temperature(_), :temperature(_))
+    or moved_temperature(left, operator, right) is not none
+    or are_alike(left, right)
+    or fails Mismatch
+
   // No sum gives a temperature unless it has exactly one, and a difference to move it by.
   claim if succeeds and result is :temperature(_) {
     (left is :temperature(_) and right is :difference(_))
@@ -70,8 +123,7 @@ pub fn combine(left: Value, operator: Operator, right: Value) -> Value fails Mis
 
   // Nothing is rounded.
   claim if succeeds {
-    result.amount()
-      == left.amount() + if operator is :plus { right.amount() } else { -right.amount() }
+    size_of(result) == exact_answer(size_of(left), operator, size_of(right))
   }
 
   kind = result_kind(left.kind(), operator, right.kind())
