@@ -1,6 +1,7 @@
 // Runs a schedule from top to bottom, and returns its curve or its first mistake.
 import ./expression
 import ./firing { Curve, Kiln, Refusal }
+import ./meaning { are_names_of, is_curve_of, listed }
 import ./statement { Statement }
 import ./units { Rate, Temperature }
 import ./values
@@ -14,8 +15,28 @@ pub fn run(source: [u8]) -> Curve fails Rejection {
   // No refusal is passed over on the way to a curve.
   claim if succeeds { Curve.add never failed }
 
+  // The lines are read in order, each with the names that the lines above it gave.
+  spec lines = meaning.lines_of(source)
+  claim before read_line(line, names) {
+    lines.get(read_line.calls.size) is some(raw)
+      and line == raw.trim()
+      and are_names_of(names, statements_read())
+  }
+
+  // A curve is only returned once every line has been read, and it's the one that they describe.
+  claim if succeeds {
+    read_line.calls.size == lines.size and read_line never failed
+  }
+
+  claim if succeeds { is_curve_of(result, statements_read()) }
+
   var interpreter = Interpreter {}, number = 0
   for raw in (source.strip_prefix("\u{feff}") else source).split('\n') {
+    invariant number == read_line.calls.size and 0 <= number <= lines.size
+    invariant _rest.remaining() == lines[number..]
+    invariant read_line never failed
+    invariant interpreter.has_applied(statements_read())
+
     number += 1
     line = raw.trim()
     interpreter.run_line(line) catch problem {
@@ -36,6 +57,16 @@ pub fn run(source: [u8]) -> Curve fails Rejection {
   curve
 }
 
+// All that `read_line` has found so far, in order.
+spec fn statements_read() -> [Statement] {
+  read_line.calls.filter_map(call => call.result else none)
+}
+
+fn read_line(line: [u8], names: expression.Names) -> Statement? {
+  text = line.utf8() else fail Mistake { message: "this line isn't UTF-8; save the file as UTF-8" }
+  statement.read(text, names)
+}
+
 type Interpreter {
   names: expression.Names = Map(),
   top: Temperature? = none,
@@ -47,12 +78,29 @@ type Interpreter {
   curve: Curve? = none,
 }
 
+spec fn Interpreter.has_applied(self, statements: [Statement]) -> Bool {
+  are_names_of(@names, statements)
+    and meaning.tops(statements) == listed(@top)
+    and meaning.heatings(statements) == listed(@heating)
+    and meaning.coolings(statements) == listed(@cooling)
+    and if @curve is some(curve) {
+      is_curve_of(curve, statements)
+    } else {
+      meaning.starts(statements).is_empty() and meaning.steps(statements).is_empty()
+    }
+}
+
 fn Interpreter.run_line(edit self, line: [u8]) {
-  text = line.utf8() else fail Mistake { message: "this line isn't UTF-8; save the file as UTF-8" }
-  if statement.read(text, @names) is some(found) { @apply(found) }
+  if read_line(line, @names) is some(found) { @apply(found) }
 }
 
 fn Interpreter.apply(edit self, next: Statement) {
+  claim if succeeds {
+    every earlier: [Statement] {
+      if (old self).has_applied(earlier) { @has_applied(earlier + [next]) }
+    }
+  }
+
   match next {
     :name(name, value) => {
       if @names.has(name) { fail Mistake { message: "`{name}` already names a value" } }
