@@ -49,7 +49,7 @@ spec fn is_time_for(distance: Int, rate: Rate, taken: Int) -> Bool {
 }
 
 // The rules for a step that begins at `now`.
-spec fn is_allowed(kiln: Kiln, now: Temperature, step: Step) -> Bool {
+pub spec fn is_allowed(kiln: Kiln, now: Temperature, step: Step) -> Bool {
   match step {
     :ramp(target, rate) => now.ticks <= target.ticks <= kiln.top.ticks
       and 0 < rate.ticks_per_hour <= kiln.heating.ticks_per_hour

@@ -1,11 +1,11 @@
 // What a schedule's statements mean, for the claims in schedule.stet. None of this runs, and it's
 // kept apart from the interpreter so that one slip can't change both.
-import ./firing { Curve, Step }
+import ./firing { Curve, Kiln, Step }
 import ./statement { Statement }
 import ./units { Rate, Temperature }
 import ./values { Value }
 
-const room_ticks = 9 * (273_150_000 + 20_000_000)  // 20°C
+pub const room = Temperature { ticks: 9 * (273_150_000 + 20_000_000) }  // 20°C
 
 // Each LF ends a line, and a byte-order mark isn't part of the first.
 pub spec fn lines_of(source: [u8]) -> [[u8]] {
@@ -46,8 +46,7 @@ pub spec fn is_curve_of(curve: Curve, statements: [Statement]) -> Bool {
   tops(statements) == [curve.kiln.top]
     and heatings(statements) == [curve.kiln.heating]
     and coolings(statements) == [curve.kiln.cooling]
-    and (starts(statements) == [start]
-      or (starts(statements).is_empty() and start.ticks == room_ticks))
+    and (starts(statements) == [start] or (starts(statements).is_empty() and start == room))
     and steps(statements) == curve.steps
 }
 
@@ -58,4 +57,43 @@ pub spec fn are_names_of(names: Map<Text, Value>, statements: [Statement]) -> Bo
 
 pub spec fn listed<T: Exact>(item: T?) -> [T] {
   if item is some(it) { [it] } else { [] }
+}
+
+// Every statement keeps to the rules, given the ones above it.
+pub spec fn is_valid(statements: [Statement]) -> Bool {
+  last = statements.last() else return true
+  earlier = statements[..statements.size - 1]
+  is_valid(earlier) and may_follow(earlier, last)
+}
+
+pub spec fn may_follow(earlier: [Statement], next: Statement) -> Bool {
+  match next {
+    :name(name, _) => values_named(earlier, name).is_empty()
+    :top(_) => tops(earlier).is_empty()
+    :heating(rate) => heatings(earlier).is_empty() and rate.ticks_per_hour > 0
+    :cooling(rate) => coolings(earlier).is_empty() and rate.ticks_per_hour > 0
+    :start(start) => declared_kiln(earlier) is some(kiln)
+      and starts(earlier).is_empty()
+      and steps(earlier).is_empty()
+      and start.ticks <= kiln.top.ticks
+    :step(step) => declared_kiln(earlier) is some(kiln)
+      and temperature_after(earlier).ticks <= kiln.top.ticks
+      and firing.is_allowed(kiln, temperature_after(earlier), step)
+  }
+}
+
+spec fn declared_kiln(statements: [Statement]) -> Kiln? {
+  Kiln {
+    top: try tops(statements).first(),
+    heating: try heatings(statements).first(),
+    cooling: try coolings(statements).first(),
+  }
+}
+
+pub spec fn temperature_after(statements: [Statement]) -> Temperature {
+  last = statements.last() else return room
+  match last {
+    :start(now) | :step(:ramp(now, _)) | :step(:cool(now, _)) => now
+    else => temperature_after(statements[..statements.size - 1])
+  }
 }

@@ -1,7 +1,7 @@
 // Runs a schedule from top to bottom, and returns its curve or its first mistake.
 import ./expression
 import ./firing { Curve, Kiln, Refusal }
-import ./meaning { are_names_of, is_curve_of, listed }
+import ./meaning { are_names_of, is_curve_of, is_valid, listed }
 import ./statement { Statement }
 import ./units { Rate, Temperature }
 import ./values
@@ -30,11 +30,28 @@ pub fn run(source: [u8]) -> Curve fails Rejection {
 
   claim if succeeds { is_curve_of(result, statements_read()) }
 
+  // Reading stops at the first line that's at fault, so nothing above a rejected line is.
+  claim before read_line(_, _) { read_line never failed and is_valid(statements_read()) }
+  claim if succeeds { is_valid(statements_read()) and not result.steps.is_empty() }
+
+  // A schedule is only rejected for a reason, and the line that's named is the one with the fault.
+  claim if fails :at_line(number, _, _) {
+    number == read_line.calls.size
+      and (read_line failed _
+        or not is_valid(statements_read())
+        or Curve.add failed firing.TooLong(_))
+  }
+
+  claim if fails :no_steps {
+    read_line.calls.size == lines.size and meaning.steps(statements_read()).is_empty()
+  }
+
   var interpreter = Interpreter {}, number = 0
   for raw in (source.strip_prefix("\u{feff}") else source).split('\n') {
     invariant number == read_line.calls.size and 0 <= number <= lines.size
     invariant _rest.remaining() == lines[number..]
     invariant read_line never failed
+    invariant is_valid(statements_read())
     invariant interpreter.has_applied(statements_read())
 
     number += 1
@@ -85,8 +102,12 @@ spec fn Interpreter.has_applied(self, statements: [Statement]) -> Bool {
     and meaning.coolings(statements) == listed(@cooling)
     and if @curve is some(curve) {
       is_curve_of(curve, statements)
+        and meaning.temperature_after(statements) == curve.end().temperature
+        and not (meaning.starts(statements).is_empty() and curve.steps.is_empty())
     } else {
-      meaning.starts(statements).is_empty() and meaning.steps(statements).is_empty()
+      meaning.starts(statements).is_empty()
+        and meaning.steps(statements).is_empty()
+        and meaning.temperature_after(statements) == meaning.room
     }
 }
 
@@ -95,6 +116,16 @@ fn Interpreter.run_line(edit self, line: [u8]) {
 }
 
 fn Interpreter.apply(edit self, next: Statement) {
+  claim every earlier: [Statement] {
+    if (old self).has_applied(earlier) {
+      if meaning.may_follow(earlier, next) {
+        succeeds or Curve.add failed firing.TooLong(_)
+      } else {
+        fails
+      }
+    }
+  }
+
   claim if succeeds {
     every earlier: [Statement] {
       if (old self).has_applied(earlier) { @has_applied(earlier + [next]) }
