@@ -19,6 +19,29 @@ fn main() -> u8 {
   claim before io.write_stdout(_) { schedule.run returned _ }
   claim never uses Stdout except [io.write_stdout, cli.read, cli.report]
 
+  // The schedule is all that was read, and what's printed is its curve's table, once.
+  claim before schedule.run(source) {
+    any io.Reader.read_all returned input { source == input }
+  }
+
+  claim before io.write_stdout(text) {
+    not io.write_stdout called
+      and any schedule.run(_) returned curve { text == report.curve_table(curve).bytes }
+  }
+
+  // A rejection is always reported.
+  claim after schedule.run(_) failed rejection {
+    any report.rejection_message(_, given) returned message {
+      given == rejection and io.print_error(message) called
+    }
+  }
+
+  // The exit code says whether the schedule was rejected, and whether its table was written.
+  claim if schedule.run failed _ { result == 1 }
+  claim after schedule.run(_) returned _ { io.write_stdout called }
+  claim if io.write_stdout returned _ { result == 0 }
+  claim if io.write_stdout failed _ { result == 3 }
+
   Options { file } = cli.read<Options>("kiln") catch e { return cli.report(e) }
   source = io.reader_or_stdin(file.path()).read_all() catch e { return io.report(2, "kiln: {e}") }
   curve = schedule.run(source) catch rejection {

@@ -7,6 +7,21 @@ import ./show
 
 // Each row is the moment when its step ends.
 pub fn curve_table(curve: Curve) -> Text {
+  // Below the heading there's one row for each point, in order, beside the step that led to it.
+  claim any unicode.format_table returned table { result == table }
+  claim before unicode.format_table(rows, _) {
+    rows.size == curve.points.size + 1
+      and rows[0] == ["Elapsed", "°C", "°F", "After"]
+      and every i, point in curve.points {
+        cells = rows[i + 1]
+        cells.size == 4
+          and cells[0] == show.clock(point.elapsed)
+          and cells[1] == show.reading(point.temperature, :celsius)
+          and cells[2] == show.reading(point.temperature, :fahrenheit)
+          and cells[3] == if i == 0 { "start" } else { describe(curve.steps[i - 1]) }
+      }
+  }
+
   var rows: List<List<Text>> = [["Elapsed", "°C", "°F", "After"], row(curve.points[0], "start")]
   for i, step in curve.steps { rows.push(row(curve.points[i + 1], describe(step))) }
   unicode.format_table(rows, [:right, :right, :right, :left])
