@@ -4,6 +4,21 @@ import ./units { Rate, Scale, Temperature, Time }
 // With seven places, even one tick shows.
 type Places = Int where 1 <= it <= 7
 
+// The whole number that's nearest to n / d, with ties going away from zero.
+spec fn nearest(n: Int, d: Int) -> Int {
+  require d > 0
+
+  if n < 0 { -((d - 2 * n) / (2 * d)) } else { (d + 2 * n) / (2 * d) }
+}
+
+spec fn written_tenths(tenths: Int) -> [u8] {
+  size = if tenths < 0 { -tenths } else { tenths }
+  (if tenths < 0 { ['-'] } else { [] })
+    + signed_decimal(size / 10)
+    + ['.']
+    + zero_padded(size % 10, 1)
+}
+
 // Returns a number of degrees, with exactly this many decimal places.
 fn degrees(ticks: Int, scale: Scale, places: Places) -> Text {
   one = 10.pow(places)
@@ -14,6 +29,13 @@ fn degrees(ticks: Int, scale: Scale, places: Places) -> Text {
 
 // What a thermometer would read, as in "68.0".
 pub fn reading(temperature: Temperature, scale: Scale) -> Text {
+  // It's the nearest tenth of a degree, where F = 9/5 C + 32.
+  spec above_freezing = temperature.ticks - 9 * 273_150_000
+  claim result.bytes == written_tenths(match scale {
+    :celsius => nearest(above_freezing, 900_000)
+    :fahrenheit => nearest(above_freezing + 32 * 5_000_000, 500_000)
+  })
+
   degrees(temperature.ticks - scale.zero, scale, 1)
 }
 
@@ -57,6 +79,14 @@ pub fn rate(rate: Rate) -> Text { rates(rate, Rate { ticks_per_hour: 0 }).0 }
 // Hours, minutes and seconds, to the nearest second, as in "26:05:00".
 pub fn clock(time: Time) -> Text {
   require time.microseconds >= 0
+
+  spec rounded = nearest(time.microseconds, 1_000_000)
+  claim result.bytes
+    == signed_decimal(rounded / 3600)
+      + [':']
+      + zero_padded(rounded % 3600 / 60, 2)
+      + [':']
+      + zero_padded(rounded % 60, 2)
 
   seconds = Int(i128(time.microseconds).div_round(1_000_000, :half_up) else never)
   "{seconds / 3600}:{(seconds / 60 % 60).zero_pad(2)}:{(seconds % 60).zero_pad(2)}"
