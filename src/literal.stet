@@ -45,6 +45,11 @@ pub fn read(edit input: Scanner) -> Value {
 fn read_smaller_parts(edit input: Scanner, first: TimeUnit) -> Time {
   var previous = first, microseconds: i128 = 0
   while input.skip_to_token() is some(next) and number_characters.has(next) {
+    // The units only get smaller, so there are too few parts to overflow.
+    invariant i128(Int.min_value()) * (3600 - previous.seconds)
+      <= microseconds
+      <= i128(Int.max_value()) * (3600 - previous.seconds)
+
     count = read_number(edit input, "a number")
     unit = eat_time_unit(edit input) else fail expected(input, "min or s")
     if unit.seconds >= previous.seconds {

@@ -7,6 +7,8 @@ import ./show
 
 // Each row is the moment when its step ends.
 pub fn curve_table(curve: Curve) -> Text {
+  claim never panics
+
   // Below the heading there's one row for each point, in order, beside the step that led to it.
   claim any unicode.format_table returned table { result == table }
   claim before unicode.format_table(rows, _) {
@@ -42,6 +44,8 @@ fn describe(step: Step) -> Text {
 }
 
 pub fn rejection_message(file_name: Str, rejection: Rejection) -> Text {
+  claim never panics
+
   lines: List<Text> = match rejection {
     :at_line(number, line, message) => ["{file_name}:{number}: {message}", "  {number} | {line}"]
     :no_steps => ["{file_name}: the schedule has no `ramp`, `hold` or `cool` step"]

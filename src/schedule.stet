@@ -12,6 +12,8 @@ const default_start_celsius: units.Number = 20
 pub type Rejection = at_line(number: Int, line: Text, message: Text) | no_steps
 
 pub fn run(source: [u8]) -> Curve fails Rejection {
+  claim never panics
+
   // No refusal is passed over on the way to a curve.
   claim if succeeds { Curve.add never failed }
 
