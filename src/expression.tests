@@ -43,3 +43,40 @@ test "a difference can't stand for a temperature" {
   var input = words.scanner("peak - 50C")
   expect read_temperature(edit input, sample_names()) fails Mistake { .. }
 }
+
+type Sum =
+  | seconds(i16)
+  | parts(hours: u8, minutes: u8)
+  | plus(Sum, Sum)
+  | minus(Sum, Sum)
+  | group(Sum)
+
+fn Sum.total_seconds(self) -> Int {
+  match self {
+    :seconds(count) => Int(count)
+    :parts(hours, minutes) => Int(hours) * 3600 + Int(minutes) * 60
+    :plus(left, right) => left.total_seconds() + right.total_seconds()
+    :minus(left, right) => left.total_seconds() - right.total_seconds()
+    :group(inner) => inner.total_seconds()
+  }
+}
+
+// A sum on the left of another has no parentheses, so it relies on being read from left to right.
+fn Sum.written(self, space: Str) -> Text {
+  match self {
+    :seconds(count) => "{count}{space}s"
+    :parts(hours, minutes) => "{hours}h{space}{minutes}min"
+    :plus(left, right) => "{left.written(space)}{space}+{space}{right.as_operand(space)}"
+    :minus(left, right) => "{left.written(space)}{space}-{space}{right.as_operand(space)}"
+    :group(inner) => "({space}{inner.written(space)}{space})"
+  }
+}
+
+fn Sum.as_operand(self, space: Str) -> Text {
+  if self is :plus(_, _) | :minus(_, _) { "({@written(space)})" } else { @written(space) }
+}
+
+test "any nesting of sums is worth what its tree says" (sum: Sum) {
+  expect whole(sum.written(each("", " ")))
+    == :time(Time { microseconds: sum.total_seconds() * 1_000_000 })
+}

@@ -26,6 +26,12 @@ test "differences and rates have no offset" {
     == :rate(units.rate(60, :celsius, :hour))
 }
 
+test "each word for a unit of time has its length" {
+  expect whole(each("1h", "1hr", "1hour", "1hours")) == :time(Time { microseconds: 3_600_000_000 })
+  expect whole(each("1min", "1minute", "1minutes")) == :time(Time { microseconds: 60_000_000 })
+  expect whole(each("1s", "1sec", "1second", "1seconds")) == :time(Time { microseconds: 1_000_000 })
+}
+
 test "a time can have several parts" {
   expect whole(each("90min", "1.5 hours", "1h 30min", "1h30min", "1h 29min 60s", "1h .5min 1770s"))
     == :time(units.time(90, :minute))

@@ -12,7 +12,7 @@ test "each kind of line is read" {
   expect alone("kiln top 212F") == Statement.top(boiling)
   expect alone("kiln heating 90F/h") == Statement.heating(slow)
   expect alone("kiln cooling 50C/h") == Statement.cooling(slow)
-  expect alone("start at 100\u{a0}°C") == Statement.start(boiling)
+  expect alone(each("start at 100\u{a0}°C", "start at 100\u{202f}°C")) == Statement.start(boiling)
   expect alone("\tramp to 100C at 90F/h  # gently") == Statement.step(:ramp(boiling, slow))
   expect alone("cool to 212F at 50C/h") == Statement.step(:cool(boiling, slow))
   expect alone("hold for 1h") == Statement.step(:hold(units.time(60, :minute)))
@@ -37,4 +37,19 @@ test "each place takes one kind of value" {
   expect mistake_in("kiln top delta 1300C")
     == "expected a temperature, such as `1000C`, but this is a temperature difference; "
       + "to lower a temperature, subtract a difference, as in `1000C - delta 10C`"
+}
+
+test "a name begins with an ASCII letter, and isn't a word that comes before a value" {
+  name = each("to", "at", "for", "delta", "_a", "6a", "é")
+  expect mistake_in("let {name} = 5C") == "expected a name, but found `{name}`"
+}
+
+test "a name may look like a unit, or begin like a reserved word" {
+  name = each("C", "h", "min", "top", "attic", "form", "delta_1", "At")
+  hour = units.time(1, :hour)
+  expect alone("let {name} = 1h") == Statement.name(name, :time(hour))
+
+  var names = Names()
+  names[name] = :time(hour)
+  expect read("hold for {name}", names) == Statement.step(:hold(hour))
 }

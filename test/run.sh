@@ -29,6 +29,11 @@ expect_exit 1 "$PROGRAM" bad.kiln
 expect_text err "bad.kiln:5: can't cool"
 test ! -s out
 
+{ cat limits; printf 'ramp to 100C at 100C/h # a\rramp to 2000C at 100C/h\n'; } > hidden.kiln
+expect_exit 1 "$PROGRAM" hidden.kiln
+expect_text err 'hidden.kiln:4: this line has a stray line break'
+test ! -s out
+
 expect_exit 2 "$PROGRAM" missing
 expect_text err 'no such file or folder'
 
