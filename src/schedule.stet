@@ -45,7 +45,10 @@ pub fn run(source: [u8]) -> Curve fails Rejection {
   }
 
   claim if fails :no_steps {
-    read_line.calls.size == lines.size and meaning.steps(statements_read()).is_empty()
+    read_line.calls.size == lines.size
+      and read_line never failed
+      and is_valid(statements_read())
+      and meaning.steps(statements_read()).is_empty()
   }
 
   var interpreter = Interpreter {}, number = 0
