@@ -80,18 +80,47 @@ limit of `1300C`. The table is rounded to a second and a tenth of a degree.
 
 ## What's proved and what's tested
 
-Proved, for every input:
+The proofs begin once a line's words have been read as a limit, a name, a start or a step, and they
+end at the cells of the table. Between those, for every input:
 
-- A curve never goes above its kiln's top temperature, or heats or cools faster than the kiln's rates.
-- A step is refused if it breaks a limit, goes the wrong way, has a rate that isn't above zero or
-  holds for a negative time. Any other step is added, unless the firing would be too long to count.
-- Each step in a curve ends at its target, after the time that it calls for, rounded up to a
-  microsecond.
-- No curve is printed until the whole schedule has been run, or if any step was refused.
-- Temperatures convert by F = 9/5 C + 32, and differences and rates by F = 9/5 C.
-- Subtracting two temperatures gives their difference, and adding them is an error.
+- **Nothing drops out.** Every line is read, in order, with just the names that were given above it.
+  The curve has the limits that were declared, begins at the declared start or else at 20°C, and has
+  every step that was read, in order, and no other.
+- **The kiln is safe.** A curve never goes above that top temperature, or heats or cools faster than
+  those rates.
+- **The times are right.** Each step ends at its target, after the time that it calls for, rounded
+  up to a microsecond.
+- **Rejections are exact.** A step is refused if it breaks a limit, goes the wrong way, has a rate
+  that isn't above zero or holds for a negative time. So is a limit, a start or a name that's given
+  twice, a limit on a rate that isn't above zero, a start that's above the top or after a step, and
+  a start or a step that comes before all three limits. The rejection has the number of the first
+  line that breaks one of those rules, can't be read, or makes the firing too long to count. Any
+  other schedule is accepted, if it has a step.
+- **The scales agree.** Temperatures convert by F = 9/5 C + 32, and differences and rates by
+  F = 9/5 C. An hour is 60 minutes, and a minute is 60 seconds. Converting a number only fails if
+  it's a temperature below absolute zero, or is too large to hold, which no number within 100
+  million of zero is. An equal value in the other scale is accepted or refused alike.
+- **The kinds are kept apart.** Subtracting two temperatures gives their difference, and adding them
+  is an error. A temperature plus or minus a difference is a temperature, as is a difference plus a
+  temperature. Two differences, rates or times give another of their kind. Those sums are exact, and
+  only fail below absolute zero or if they're too large. Every other sum is an error.
+- **What's printed is that curve.** No curve is printed until the whole input has been accepted, and
+  then its table is written once. That has a row for the start and for each step's end, in order,
+  with the time to the nearest second and the temperature to the nearest tenth in both scales. The
+  exit code is then 0, or 3 if the write failed. A rejection prints a message, and exits with 1.
+- **No schedule causes a panic** while it's run, or while its table or its message is made. That
+  doesn't cover running out of memory.
 
-Only tested: reading the text into those limits, values and steps, the length of each unit of time,
-which other sums are allowed, the line that a rejection names, and the rounding and layout of what's
-printed. Generated schedules in mixed scales are compared with a plain model, from the text to the
-table or the rejected line.
+Only tested:
+
+- Reading one line's words as a statement: its keywords, numbers, units, comment and stray line
+  breaks, looking its names up, and the order in which a longer sum is worked out. So it's only
+  tested that a well-written line can be read, and isn't taken for a blank or for something else.
+- The words in the table's last column, with their rates and hold times, and lining the columns up.
+- A rejection's message: the reason that it gives, and how it shows the line and its number.
+- The command line, and opening the file that it names.
+
+Generated schedules are compared with a plain model, from the text to the exact table, or to the
+rejected line and its reason. They vary the kiln, the order of its limits, the start, the names and
+the scales, and have values at a tie in the rounding and a millionth of a degree from a limit.
+Scripts run the built program on 140,000 steps, and on parentheses that are 360,000 deep.
