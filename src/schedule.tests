@@ -110,3 +110,15 @@ test "a carriage return at either end of a line, or any language in a comment, d
   )
   expect outcome(kiln + steps) == "0:00:00 20.0, 1:00:00 20.0, 2:00:00 20.0"
 }
+
+test "a control character can't hide the rest of a file in a comment, or disguise a line" {
+  (line, code) = each(
+    // A crash or a failed copy can leave zeros in place of the end of a file.
+    ("ramp to 600C at 100C/h # through " + "\u{0}".repeat(60), "U+0000"),
+    // A terminal shows these as `ramp to 900C at 50C/h` and `hold for 9h`.
+    ("ramp to 1290C at 300C/h #\u{1b}[2K\u{1b}[Gramp to 900C at 50C/h", "U+001B"),
+    ("#\u{8}hold for 9h", "U+0008"),
+  )
+  expect outcome(kiln + "hold for 1h\n" + line)
+    == "5: this line has the control character {code} in it; the file may be damaged"
+}
