@@ -1,3 +1,6 @@
+import unicode
+import ./units { Time }
+
 fn alone(line: Str) -> Statement? { read(line, Names()) }
 
 fn mistake_in(line: Str) -> Text {
@@ -52,4 +55,27 @@ test "a name may look like a unit, or begin like a reserved word" {
   var names = Names()
   names[name] = :time(hour)
   expect read("hold for {name}", names) == Statement.step(:hold(hour))
+}
+
+fn characters_where(is_wanted: fn(Char) -> Bool) -> List<Char> {
+  var found = List<Char>()
+  for code in 0..=0x10ffff {
+    if Char.of(u32(code)) is some(c) and is_wanted(c) { found.push(c) }
+  }
+
+  found
+}
+
+fn reads_as_an_hour(line: Str) -> Bool {
+  found = alone(line) catch _ { return false }
+  found == Statement.step(:hold(Time { microseconds: 3_600_000_000 }))
+}
+
+// Unicode's own tables say which characters are text, and which are orders to whatever shows it.
+fn is_text(c: Char) -> Bool {
+  c == '\t' or unicode.category(c) is not :control | :line_separator | :paragraph_separator
+}
+
+test "a comment may hold any text, and nothing else" {
+  expect characters_where(c => reads_as_an_hour("hold for 1h # a{c}b") != is_text(c)) == []
 }
