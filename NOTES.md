@@ -38,3 +38,4 @@
 - A schedule is UTF-8. A byte-order mark, CR LF and no-break spaces are accepted.
 - A line ends with LF or CR LF. Any other line break in the middle of one is rejected, even in a
   comment: a lone CR, a vertical tab, a form feed, U+0085, U+2028 or U+2029.
+- So is any other control character but a tab, such as a zero byte, a backspace or an escape.

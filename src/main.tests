@@ -42,8 +42,10 @@ test "a fault in the last line leaves standard output empty" with scenarios {
 
 test "a schedule can't send codes to the terminal" with scenarios {
   with_tool(() => {
-    (input, message) =
-      each(("\u{1b}[8m ramp", "expected "), ("\u{1b}[8m\rramp", "this line has a stray line break"))
+    (input, message) = each(
+      ("\u{1b}[8m ramp", "this line has the control character U+001B"),
+      ("\u{1b}[8m\rramp", "this line has a stray line break"),
+    )
     rejected = run_command("-", input: input)
     expect rejected.exit_code == 1 and rejected.stderr.starts_with("<stdin>:1: {message}")
     expect not rejected.stderr.has(0x1b) and not rejected.stderr.has('\r')

@@ -1,5 +1,6 @@
 // Reads one line of a schedule.
 import scan { Scanner }
+import ./characters
 import ./expression { Names, read_rate, read_temperature, read_time }
 import ./firing { Step }
 import ./units { Rate, Temperature }
@@ -16,16 +17,7 @@ pub type Statement =
 
 // Returns none if the line is blank or only has a comment.
 pub fn read(line: Str, names: Names) -> Statement? {
-  // An editor may show what follows such a break as a line of its own. If it were let through, a
-  // comment would swallow a step that the potter can see.
-  if line.chars.any(is_line_break) {
-    fail Mistake {
-      message: "this line has a stray line break in it; end each line with LF or CR LF",
-    }
-  }
-
-  // A recipe that's pasted from a web page often has no-break spaces before its units.
-  plain = line.replace("\u{a0}", " ").replace("\u{202f}", " ")
+  plain = characters.plain(line)
   var input = words.scanner(plain)
   if input.skip_to_token() is none { return none }
 
@@ -33,9 +25,6 @@ pub fn read(line: Str, names: Names) -> Statement? {
   if input.skip_to_token() is not none { fail expected(input, "the end of the line") }
   statement
 }
-
-// LF, vertical tab, form feed, CR, next line, line separator and paragraph separator.
-fn is_line_break(c: Char) -> Bool { c is '\n'..='\r' | '\u{85}' | '\u{2028}' | '\u{2029}' }
 
 fn read_statement(edit input: Scanner, names: Names) -> Statement {
   if eat_keyword(edit input, "let") {

@@ -1,0 +1,30 @@
+// Checks the characters on one line, so that what's read is what the potter sees.
+import ./words { Mistake }
+
+// Returns the line with plain spaces.
+pub fn plain(line: Str) -> Text {
+  // An editor may show what follows such a break as a line of its own. If it were let through, a
+  // comment would swallow a step that the potter can see.
+  if line.chars.any(is_line_break) {
+    fail Mistake {
+      message: "this line has a stray line break in it; end each line with LF or CR LF",
+    }
+  }
+
+  // Even in a comment, these can redraw a line on a terminal, or stand where steps have been lost.
+  if line.chars.first_where(is_control) is some(c) {
+    fail Mistake {
+      message: "this line has the control character {code_of(c)} in it; the file may be damaged",
+    }
+  }
+
+  // A recipe that's pasted from a web page often has no-break spaces before its units.
+  line.replace("\u{a0}", " ").replace("\u{202f}", " ")
+}
+
+// LF, vertical tab, form feed, CR, next line, line separator and paragraph separator.
+fn is_line_break(c: Char) -> Bool { c is '\n'..='\r' | '\u{85}' | '\u{2028}' | '\u{2029}' }
+
+fn is_control(c: Char) -> Bool { c != '\t' and c is '\0'..='\u{1f}' | '\u{7f}'..='\u{9f}' }
+
+fn code_of(c: Char) -> Text { "U+{Int(c).hex(4).upper_ascii()}" }
