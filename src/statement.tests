@@ -22,6 +22,11 @@ test "each kind of line is read" {
   expect alone(each("", "  ", "# ramp to 5000C")) is none
 }
 
+test "a figure space or a thin space may come before a unit" {
+  space = each("\u{2007}", "\u{2009}")
+  expect alone("start at 100{space}°C") == Statement.start(units.temperature(100, :celsius))
+}
+
 test "a mistake says what was expected" {
   expect mistake_in("ramps to 100C")
     == "expected `kiln`, `let`, `start`, `ramp`, `hold` or `cool`, but found `ramps`"
