@@ -84,3 +84,10 @@ fn is_text(c: Char) -> Bool {
 test "a comment may hold any text, and nothing else" {
   expect characters_where(c => reads_as_an_hour("hold for 1h # a{c}b") != is_text(c)) == []
 }
+
+// Unicode's compatibility form turns each width of space into a plain one.
+fn is_some_space(c: Char) -> Bool { c == '\t' or unicode.nfkc("{c}") == " " }
+
+test "any kind of space parts two words, and nothing else does" {
+  expect characters_where(c => reads_as_an_hour("hold{c}for 1h")) == characters_where(is_some_space)
+}
