@@ -35,7 +35,8 @@
   large to hold exactly: about a trillion degrees, or 292,000 years for a time or a whole firing.
 - A message, or a rate in the table, gets more decimal places if two values would otherwise look the
   same, or the rate would look like zero.
-- A schedule is UTF-8. A byte-order mark, CR LF and no-break spaces are accepted.
+- A schedule is UTF-8. It may begin with a byte-order mark, and a no-break, thin or wide space counts
+  as a plain one.
 - A line ends with LF or CR LF. Any other line break in the middle of one is rejected, even in a
   comment: a lone CR, a vertical tab, a form feed, U+0085, U+2028 or U+2029.
 - So is any other control character but a tab, such as a zero byte, a backspace or an escape.

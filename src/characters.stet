@@ -18,13 +18,22 @@ pub fn plain(line: Str) -> Text {
     }
   }
 
-  // A recipe that's pasted from a web page often has no-break spaces before its units.
-  line.replace("\u{a0}", " ").replace("\u{202f}", " ")
+  var text = ""
+  for c in line.chars {
+    text.push_char(if is_typeset_space(c) { ' ' } else { c })
+  }
+
+  text
 }
 
 // LF, vertical tab, form feed, CR, next line, line separator and paragraph separator.
 fn is_line_break(c: Char) -> Bool { c is '\n'..='\r' | '\u{85}' | '\u{2028}' | '\u{2029}' }
 
 fn is_control(c: Char) -> Bool { c != '\t' and c is '\0'..='\u{1f}' | '\u{7f}'..='\u{9f}' }
+
+// A recipe that's pasted from a web page often has no-break or thin spaces before its units.
+fn is_typeset_space(c: Char) -> Bool {
+  c is '\u{a0}' | '\u{2000}'..='\u{200a}' | '\u{202f}' | '\u{205f}' | '\u{3000}'
+}
 
 fn code_of(c: Char) -> Text { "U+{Int(c).hex(4).upper_ascii()}" }
