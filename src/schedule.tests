@@ -122,3 +122,14 @@ test "a control character can't hide the rest of a file in a comment, or disguis
   expect outcome(kiln + "hold for 1h\n" + line)
     == "5: this line has the control character {code} in it; the file may be damaged"
 }
+
+test "a character that can't be seen, or looks like another, is named" {
+  (line, what) = each(
+    // Joining a kiln's file to a recipe from Windows leaves a byte-order mark in the middle.
+    ("\u{feff}let a = 1h", "U+FEFF at its start"),
+    ("hold for 1h\u{200b}", "U+200B after `hold for 1h`"),
+    ("ramp to 100\u{421} at 50C/h", "U+0421 after `ramp to 100`"),  // a Cyrillic letter like C
+  )
+  expect outcome(kiln + line)
+    == "4: this line has the character {what}; outside a comment, use only ASCII and `°`"
+}
