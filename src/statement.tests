@@ -91,3 +91,11 @@ fn is_some_space(c: Char) -> Bool { c == '\t' or unicode.nfkc("{c}") == " " }
 test "any kind of space parts two words, and nothing else does" {
   expect characters_where(c => reads_as_an_hour("hold{c}for 1h")) == characters_where(is_some_space)
 }
+
+test "wherever a foreign character spoils a line, the mistake names it" (c: Char) {
+  if Int(c) < 128 or c is '°' | 'º' or is_some_space(c) or not is_text(c) { return }
+  line = each("let a = 1C/h + 5F/min", "ramp to (9F) + delta 1.5C at 2C/h", "hold for 1h 30min")
+  for at in 0..=line.size {
+    expect mistake_in("{line[..at]}{c}{line[at..]}").contains("U+{Int(c).hex(4).upper_ascii()} ")
+  }
+}
