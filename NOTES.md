@@ -40,3 +40,5 @@
 - A line ends with LF or CR LF. Any other line break in the middle of one is rejected, even in a
   comment: a lone CR, a vertical tab, a form feed, U+0085, U+2028 or U+2029.
 - So is any other control character but a tab, such as a zero byte, a backspace or an escape.
+- Outside a comment, the only characters beyond ASCII are those spaces, `°` and its stand-in `º`. A
+  message gives any other one's code and its place, since it may be invisible or look like a letter.

@@ -1,4 +1,5 @@
 // Checks the characters on one line, so that what's read is what the potter sees.
+import unicode
 import ./words { Mistake }
 
 // Returns the line with plain spaces.
@@ -23,7 +24,20 @@ pub fn plain(line: Str) -> Text {
     text.push_char(if is_typeset_space(c) { ' ' } else { c })
   }
 
+  reject_foreign_characters(text.cut('#').0)
   text
+}
+
+// No statement can be read with one of these in it. Many can't be seen, or look like a letter of
+// ours, so a message that only quoted the word would seem to reject a correct one.
+fn reject_foreign_characters(statement: Str) {
+  (before, rest) = unicode.split_prefix_where(statement, c => c is '\0'..='\u{7f}' | '°' | 'º')
+  c = rest.chars.first() else return
+  place = if before.is_blank() { "at its start" } else { "after `{before.trim()}`" }
+  fail Mistake {
+    message: "this line has the character {code_of(c)} {place}; "
+      + "outside a comment, use only ASCII and `°`",
+  }
 }
 
 // LF, vertical tab, form feed, CR, next line, line separator and paragraph separator.

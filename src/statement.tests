@@ -48,8 +48,10 @@ test "each place takes one kind of value" {
 }
 
 test "a name begins with an ASCII letter, and isn't a word that comes before a value" {
-  name = each("to", "at", "for", "delta", "_a", "6a", "é")
+  name = each("to", "at", "for", "delta", "_a", "6a")
   expect mistake_in("let {name} = 5C") == "expected a name, but found `{name}`"
+  expect mistake_in("let é = 5C")
+    == "this line has the character U+00E9 after `let`; outside a comment, use only ASCII and `°`"
 }
 
 test "a name may look like a unit, or begin like a reserved word" {
