@@ -29,6 +29,10 @@ fn main() -> u8 {
       and any schedule.run(_) returned curve { text == report.curve_table(curve).bytes }
   }
 
+  // Input that has been read is always run, and only a curve or the help ends in success.
+  claim after io.Reader.read_all returned _ { schedule.run called }
+  claim if result == 0 { io.write_stdout returned _ or cli.report returned 0 }
+
   // A rejection is always reported.
   claim after schedule.run(_) failed rejection {
     any report.rejection_message(_, given) returned message {
