@@ -101,3 +101,17 @@ test "wherever a foreign character spoils a line, the mistake names it" (c: Char
     expect mistake_in("{line[..at]}{c}{line[at..]}").contains("U+{Int(c).hex(4).upper_ascii()} ")
   }
 }
+
+test "a comment changes nothing about its line" (remark: Text, pieces: List<u8>) {
+  lookalikes = ["#", " ", "\\", "\"", "+ 1h", " 30min", "hold for 2h", "(", ")", "°", "\u{a0}"]
+  comment = pieces.map(i => lookalikes[Int(i) % lookalikes.size]).join("")
+    + remark.chars.filter(is_text).map(c => "{c}").join("")
+
+  line = each("", "let a = 1h", "kiln top 9C", "start at 9F", "hold for 1h", "cool to 9C at 1C/h")
+  expect alone("{line}#{comment}") == alone(line)
+}
+
+test "a line with anything on it before its comment is never taken for a blank" (line: Text) {
+  found = alone(line) catch _ { return }
+  expect (found is none) == line.cut('#').0.chars.all(is_some_space)
+}
