@@ -7,6 +7,17 @@
 - **May a ramp go down?** The spec only rejects cooling toward a hotter target. Since it says that a
   ramp heats, a ramp toward a colder target is rejected too.
 - **Does cooling have a rate?** The spec doesn't say. It has to be given one, as a ramp does.
+- **Should the table's rounding keep to the limits too?** It goes to the nearest tenth. So a ramp to
+  a top of `2350F` shows as 1287.8°C, though `1287.8C` is above that top and would be rejected, and
+  `0.05C/h` shows as 0.1°C/h. The alternative is to print more places.
+- **Is `1.000C` one degree?** It is, so `cool to 1.000C` is accepted from a potter who meant a
+  thousand. The alternative is to reject exactly three places after a point as unclear.
+- **Should a schedule mark its end?** It doesn't, so a file that's cut short after a whole statement
+  gives a shorter firing with no warning. The alternative is a last line such as `end`.
+- **May a byte-order mark begin a later line?** Joining two files can leave one there. It's rejected
+  by name, and the alternative is to skip it.
+- **May a comment change the direction of text?** It may, since Hebrew and Arabic use such marks,
+  though an editor may then show its `#` on the right of its words.
 
 ## Rules that must always hold
 1. A curve never goes above my kiln's top temperature, and never heats or cools faster than my kiln
@@ -39,6 +50,7 @@
   as a plain one.
 - A line ends with LF or CR LF. Any other line break in the middle of one is rejected, even in a
   comment: a lone CR, a vertical tab, a form feed, U+0085, U+2028 or U+2029.
-- So is any other control character but a tab, such as a zero byte, a backspace or an escape.
+- Any other control character but a tab is rejected too, even in a comment, such as a zero byte, a
+  backspace or an escape.
 - Outside a comment, the only characters beyond ASCII are those spaces, `°` and its stand-in `º`. A
   message gives any other one's code and its place, since it may be invisible or look like a letter.

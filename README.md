@@ -81,13 +81,15 @@ limit of `1300C`. The table is rounded to a second and a tenth of a degree.
 ## What's proved and what's tested
 
 The proofs begin once a line's words have been read as a limit, a name, a start or a step, and they
-end at the cells of the table. Between those, for every input:
+end at the cells of the table. They also cover each conversion and each sum that the reading asks
+for, but not that it asks for the right ones. For every input:
 
 - **Nothing drops out.** Every line is read, in order, with just the names that were given above it.
   The curve has the limits that were declared, begins at the declared start or else at 20°C, and has
   every step that was read, in order, and no other.
 - **The kiln is safe.** A curve never goes above that top temperature, or heats or cools faster than
-  those rates.
+  those rates. That's before the table rounds it, so a row may show up to 0.05 degrees above the
+  top, and a step may look up to a second shorter than it is.
 - **The times are right.** Each step ends at its target, after the time that it calls for, rounded
   up to a microsecond.
 - **Rejections are exact.** A step is refused if it breaks a limit, goes the wrong way, has a rate
@@ -108,14 +110,16 @@ end at the cells of the table. Between those, for every input:
   then its table is written once. That has a row for the start and for each step's end, in order,
   with the time to the nearest second and the temperature to the nearest tenth in both scales. The
   exit code is then 0, or 3 if the write failed. A rejection prints a message, and exits with 1.
+  Nothing exits with 0 but a curve that was written, or the help.
 - **No schedule causes a panic** while it's run, or while its table or its message is made. That
   doesn't cover running out of memory.
 
 Only tested:
 
-- Reading one line's words as a statement: its keywords, numbers, units, comment and stray line
-  breaks, looking its names up, and the order in which a longer sum is worked out. So it's only
-  tested that a well-written line can be read, and isn't taken for a blank or for something else.
+- Reading one line's words as a statement: its characters, keywords, numbers, units and comment,
+  looking its names up, and which values are added or subtracted, in which order. So it's only
+  tested that `F` is read as Fahrenheit and `delta` as a difference, and that a well-written line
+  can be read, and isn't taken for a blank or for something else.
 - The words in the table's last column, with their rates and hold times, and lining the columns up.
 - A rejection's message: the reason that it gives, and how it shows the line and its number.
 - The command line, and opening the file that it names.
@@ -123,4 +127,5 @@ Only tested:
 Generated schedules are compared with a plain model, from the text to the exact table, or to the
 rejected line and its reason. They vary the kiln, the order of its limits, the start, the names and
 the scales, and have values at a tie in the rounding and a millionth of a degree from a limit.
-Scripts run the built program on 140,000 steps, and on parentheses that are 360,000 deep.
+Every Unicode character is tried in a comment, and between two words. Scripts run the built program
+on 140,000 steps, and on parentheses that are 360,000 deep.
