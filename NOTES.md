@@ -1,23 +1,11 @@
 # Notes
 
 ## Open questions about the spec
-- **May a schedule leave a limit out?** The spec says both that a potter declares the three limits
-  and that "any declared limit" is enforced. All three are required, so that a forgotten line can't
-  turn a check off.
-- **May a ramp go down?** The spec only rejects cooling toward a hotter target. Since it says that a
-  ramp heats, a ramp toward a colder target is rejected too.
-- **Does cooling have a rate?** The spec doesn't say. It has to be given one, as a ramp does.
-- **Should the table's rounding keep to the limits too?** It goes to the nearest tenth. So a ramp to
-  a top of `2350F` shows as 1287.8°C, though `1287.8C` is above that top and would be rejected, and
-  `0.05C/h` shows as 0.1°C/h. The alternative is to print more places.
-- **Is `1.000C` one degree?** It is, so `cool to 1.000C` is accepted from a potter who meant a
-  thousand. The alternative is to reject exactly three places after a point as unclear.
-- **Should a schedule mark its end?** It doesn't, so a file that's cut short after a whole statement
-  gives a shorter firing with no warning. The alternative is a last line such as `end`.
-- **May a byte-order mark begin a later line?** Joining two files can leave one there. It's rejected
-  by name, and the alternative is to skip it.
-- **May a comment change the direction of text?** It may, since Hebrew and Arabic use such marks,
-  though an editor may then show its `#` on the right of its words.
+- **Should a controller's program say where it starts?** The table has no place for that, so the
+  program takes it that the kiln is at the schedule's start. With `--timed`, a kiln that's colder
+  than that is asked to climb further in the same time, which may be faster than its limit.
+- **Does "each rate within a degree per hour" cover `--timed`?** It's taken to be about the rates
+  that are printed. Whole minutes can't keep to it: one degree at 160°C/h takes 0:01, or 60°C/h.
 
 ## Rules that must always hold
 1. A curve never goes above my kiln's top temperature, and never heats or cools faster than my kiln
@@ -25,15 +13,30 @@
 2. A schedule that breaks a limit, or cools toward a hotter target, is rejected with the line that's
    at fault, and no part of a curve is printed.
 3. A step that keeps to the limits is accepted, even exactly at a limit that I wrote in the other
-   scale.
+   scale. Only a controller's program can then be refused, for a rate of 0 or too many segments.
 4. It makes no difference which scale I write in: 10°C is 50°F, a rise of 10°C is a rise of 18°F, and
    rates convert like rises.
 5. A temperature is never taken for a difference. Subtracting two temperatures gives a difference,
    and adding them is an error.
 6. The curve is the one that I wrote: each step in order, ending at its target, after the time that
    its rate or its hold calls for.
+7. Keyed in as printed, a program never goes above my kiln's top, and never heats or cools faster
+   than my kiln can.
+8. The program is the firing that I wrote, in order: each target is within a degree of mine, each
+   rate within a degree per hour, and no hold is lost beyond the rounding to a minute.
+9. It's the same program whichever scale I wrote the schedule in.
 
 ## Other rules
+- All three limits are required, so that a forgotten line can't turn a check off.
+- A ramp toward a colder target is rejected, as cooling toward a hotter one is.
+- Cooling has to be given a rate, as a ramp does.
+- The curve's table goes to the nearest tenth, even past a limit. So a ramp to a top of `2350F` shows
+  as 1287.8°C, though `1287.8C` would be rejected, and `0.05C/h` shows as 0.1°C/h.
+- A point is always a decimal point, so `1.000C` is one degree.
+- A schedule doesn't mark its end, so a file that's cut short after a whole statement gives a shorter
+  firing with no warning.
+- A byte-order mark that begins a later line is rejected by name.
+- A comment may have marks that change the direction of text.
 - Only the first mistake in a schedule is reported, on standard error.
 - A ramp or a cool to the present temperature, and a hold of zero, are allowed and take no time. Such
   a step's rate still has to keep to the limit.
@@ -54,3 +57,25 @@
   backspace or an escape.
 - Outside a comment, the only characters beyond ASCII are those spaces, `°` and its stand-in `º`. A
   message gives any other one's code and its place, since it may be invisible or look like a letter.
+
+### A controller's program
+- `--controller` takes `C` or `F`, in either case. A bad scale or count, or `--timed` or `--segments`
+  without `--controller`, exits with 2. A count is a whole number from 1 that fits in 64 bits.
+- "Nearest" sends a half upward, so -0.5 goes to 0. Times are added exactly, and rounded once.
+- The start and each target go to the nearest whole degree, or the next one inside if that passes the
+  top or absolute zero. If none is inside both, they keep to the top.
+- Each ramp or cool begins a segment, unless it ends on the whole degree that it began on. Then it's
+  a hold, for as long as it takes. A segment's hold is the sum of the holds that follow it, to the
+  nearest minute.
+- Holds that open the firing make a first segment, unless they come to 0:00. Its target is the start,
+  its rate is the heating limit, and it begins at the line of the first of them, however short.
+- A rate goes to the nearest whole degree per hour, or the next one down if that passes the step's
+  limit. One that comes to 0 is rejected at the line that begins its segment, suggesting `--timed`.
+- `--timed` gives the step's time to the nearest minute, or the fewest minutes that keep to the
+  step's limit between the two whole degrees, if that's more. For opening holds it's 0:00.
+- A program with more segments than `--segments` is rejected at the line that begins the first one
+  that doesn't fit, with how many are needed.
+- A mistake in the schedule comes before either of those rejections. Of the two, the earlier line is
+  reported, and on one line, the count.
+- `Elapsed` is when a segment's hold ends if the controller runs the printed numbers from the
+  whole-degree start, to the nearest minute. With no segments, the headings are printed alone.
