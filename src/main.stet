@@ -26,7 +26,7 @@ fn main() -> u8 {
 
   claim before io.write_stdout(text) {
     not io.write_stdout called
-      and any schedule.run(_) returned curve { text == report.curve_table(curve).bytes }
+      and any schedule.run(_) returned accepted { text == report.curve_table(accepted.curve).bytes }
   }
 
   // Input that has been read is always run, and only a curve or the help ends in success.
@@ -48,13 +48,13 @@ fn main() -> u8 {
 
   Options { file } = cli.read<Options>("kiln") catch e { return cli.report(e) }
   source = io.reader_or_stdin(file.path()).read_all() catch e { return io.report(2, "kiln: {e}") }
-  curve = schedule.run(source) catch rejection {
+  accepted = schedule.run(source) catch rejection {
     file_name = if file.path() is none { "<stdin>" } else { file.text() }
     io.print_error(report.rejection_message(file_name, rejection))
     return 1
   }
 
-  io.write_stdout(report.curve_table(curve)) catch e {
+  io.write_stdout(report.curve_table(accepted.curve)) catch e {
     return io.report(3, "kiln: the curve is incomplete: {e}")
   }
 

@@ -334,7 +334,7 @@ fn expect_agreement(model: Model) {
   } else if model.rows.size < 2 {
     expect schedule.run(source) fails :no_steps
   } else {
-    expect report.curve_table(schedule.run(source)) == model.table_text()
+    expect report.curve_table(schedule.run(source).curve) == model.table_text()
   }
 }
 

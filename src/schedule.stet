@@ -11,7 +11,17 @@ const default_start_celsius: units.Number = 20
 
 pub type Rejection = at_line(number: Int, line: Text, message: Text) | no_steps
 
-pub fn run(source: [u8]) -> Curve fails Rejection {
+pub data Line { number: Int, text: [u8] }
+
+// An accepted schedule's curve, and the line that each of its steps was written on.
+pub type Schedule { pub readonly curve: Curve, pub readonly step_lines: List<Line> }
+  claim @step_lines.size == @curve.steps.size
+
+pub fn Line.rejection(self, message: Str) -> Rejection {
+  :at_line(@number, @text.utf8_lossy(), message)
+}
+
+pub fn run(source: [u8]) -> Schedule fails Rejection {
   claim never panics
 
   // No refusal is passed over on the way to a curve.
@@ -30,11 +40,13 @@ pub fn run(source: [u8]) -> Curve fails Rejection {
     read_line.calls.size == lines.size and read_line never failed
   }
 
-  claim if succeeds { is_curve_of(result, statements_read()) }
+  claim if succeeds { is_curve_of(result.curve, statements_read()) }
 
   // Reading stops at the first line that's at fault, so nothing above a rejected line is.
   claim before read_line(_, _) { read_line never failed and is_valid(statements_read()) }
-  claim if succeeds { is_valid(statements_read()) and not result.steps.is_empty() }
+  claim if succeeds {
+    is_valid(statements_read()) and not result.curve.steps.is_empty()
+  }
 
   // A schedule is only rejected for a reason, and the line that's named is the one with the fault.
   claim if fails :at_line(number, _, _) {
@@ -51,7 +63,7 @@ pub fn run(source: [u8]) -> Curve fails Rejection {
       and meaning.steps(statements_read()).is_empty()
   }
 
-  var interpreter = Interpreter {}, number = 0
+  var interpreter = Interpreter {}, step_lines = List<Line>(), number = 0
   for raw in (source.strip_prefix("\u{feff}") else source).split('\n') {
     invariant number == read_line.calls.size and 0 <= number <= lines.size
     invariant _rest.remaining() == lines[number..]
@@ -60,8 +72,8 @@ pub fn run(source: [u8]) -> Curve fails Rejection {
     invariant interpreter.has_applied(statements_read())
 
     number += 1
-    line = raw.trim()
-    interpreter.run_line(line) catch problem {
+    line = Line { number, text: raw.trim() }
+    interpreter.run_line(line.text) catch problem {
       message = match problem {
         Mistake(it) => it.message
         Refusal(it) => it.message()
@@ -70,13 +82,15 @@ pub fn run(source: [u8]) -> Curve fails Rejection {
         firing.TooLong(_) => "the firing would last too long to work out"
       }
 
-      fail Rejection.at_line(number, line.utf8_lossy(), message)
+      fail line.rejection(message)
     }
+
+    if interpreter.step_count() > step_lines.size { step_lines.push(line) }
   }
 
   curve = take interpreter.curve else fail Rejection.no_steps
   if curve.steps.is_empty() { fail Rejection.no_steps }
-  curve
+  Schedule { curve, step_lines }
 }
 
 // All that `read_line` has found so far, in order.
@@ -115,6 +129,8 @@ spec fn Interpreter.has_applied(self, statements: [Statement]) -> Bool {
         and meaning.temperature_after(statements) == meaning.room
     }
 }
+
+fn Interpreter.step_count(self) -> Size { @curve?.steps.size else 0 }
 
 fn Interpreter.run_line(edit self, line: [u8]) {
   if read_line(line, @names) is some(found) { @apply(found) }

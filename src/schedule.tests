@@ -4,12 +4,12 @@ const kiln = "kiln top 1300C\nkiln heating 300C/h\nkiln cooling 360F/h\n"
 
 // Returns the curve's points in Celsius, or else the rejection.
 fn outcome(source: [u8]) -> Text {
-  curve = run(source) catch rejection {
+  accepted = run(source) catch rejection {
     :at_line(number, _, message) = rejection else return "no steps"
     return "{number}: {message}"
   }
 
-  curve.points
+  accepted.curve.points
     .map(point => "{show.clock(point.elapsed)} {show.reading(point.temperature, :celsius)}")
     .join(", ")
 }
@@ -23,6 +23,12 @@ test "a schedule with names and both scales becomes a curve" {
     cool to peak - delta 90F at slow + 100C/h
     """
   expect outcome(kiln + steps) == "0:00:00 20.0, 10:00:00 1020.0, 10:15:00 1020.0, 10:30:00 970.0"
+}
+
+test "each step keeps its line, counting those that aren't steps" {
+  source = kiln + "start at 30C\n\n  hold for 0h # wait\r\nlet a = 1h\n# Again.\nhold for a\n"
+  expect run(source).step_lines.map(line => line.rejection("why"))
+    == [Rejection.at_line(6, "hold for 0h # wait", "why"), :at_line(9, "hold for a", "why")]
 }
 
 test "a schedule may choose its start" {
