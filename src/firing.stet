@@ -2,7 +2,7 @@
 import ./show
 import ./units { Rate, Temperature, Time }
 
-const microseconds_per_hour = 3_600_000_000
+pub const microseconds_per_hour = 3_600_000_000
 
 pub data Kiln { top: Temperature, heating: Rate, cooling: Rate }
 pub type Step = ramp(target: Temperature, Rate) | hold(Time) | cool(target: Temperature, Rate)

@@ -1,4 +1,4 @@
-// Writes quantities for people. This is the only place where degrees are rounded.
+// Writes quantities for people. Apart from a controller's program, degrees are only rounded here.
 import ./units { Rate, Scale, Temperature, Time }
 
 // With seven places, even one tick shows.

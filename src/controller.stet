@@ -1,0 +1,125 @@
+// Regroups a curve as a controller's segments, in whole degrees of one scale and whole minutes.
+// A Program can only be made here, so its rounded numbers always suit its kiln.
+import ./firing { Curve, Kiln }
+import ./hours { Hours, Total }
+import ./show
+import ./units { Rate, Scale, Temperature }
+
+pub data Controller { scale: Scale }
+
+// `step` is the index of the curve's step that begins it. `hold` is in minutes.
+pub data Segment { step: Size, rate: Int, target: Int, hold: Int }
+
+pub type Program {
+  pub readonly controller: Controller,
+  pub readonly kiln: Kiln,
+  pub readonly start: Int,
+  pub readonly segments: List<Segment>,
+}
+
+// Why the controller can't take a program, and the step that begins the segment at fault.
+pub data Misfit { step: Size, reason: Reason }
+pub type Reason = too_slow(Rate, Scale)
+
+pub fn Misfit.message(self) -> Text {
+  match @reason {
+    :too_slow(rate, scale) => "this segment's rate of {show.rate(rate)} comes to 0 in whole "
+      + "°{scale.letter}/h; if the controller takes a time for each ramp, use `--timed`"
+  }
+}
+
+pub fn Program.new(curve: Curve, controller: Controller) -> Program fails Misfit {
+  segments = segments_of(curve, controller)
+  for segment in segments {
+    if segment.rate == 0 {
+      rate = written_rate(curve, segment.step, controller.scale)
+      fail Misfit { step: segment.step, reason: :too_slow(rate, controller.scale) }
+    }
+  }
+
+  Program { controller, kiln: curve.kiln, start: degree_at(curve, 0, controller.scale), segments }
+}
+
+fn segments_of(curve: Curve, controller: Controller) -> List<Segment> {
+  var segments = List<Segment>(), step = next_move(curve, 0, controller.scale)
+  opening_hold = minutes_for(curve, 0, step)
+  if opening_hold > 0 {
+    segments.push(segment_at(curve, 0, opening_hold, controller))
+  }
+
+  while step < curve.steps.size {
+    end = next_move(curve, step + 1, controller.scale)
+    segments.push(segment_at(curve, step, minutes_for(curve, step + 1, end), controller))
+    step = end
+  }
+
+  segments
+}
+
+fn segment_at(curve: Curve, step: Size, hold: Int, controller: Controller) -> Segment {
+  scale = controller.scale
+  target = degree_at(curve, step + 1, scale)
+  limit = if target < degree_at(curve, step, scale) {
+    curve.kiln.cooling
+  } else {
+    curve.kiln.heating
+  }
+
+  Segment { step, rate: whole_rate(written_rate(curve, step, scale), limit, scale), target, hold }
+}
+
+// The first step from this one on that changes the whole degree, or else the number of steps.
+fn next_move(curve: Curve, from: Size, scale: Scale) -> Size {
+  var step = from
+  while step < curve.steps.size and not moves(curve, step, scale) { step += 1 }
+  step
+}
+
+fn moves(curve: Curve, step: Size, scale: Scale) -> Bool {
+  degree_at(curve, step, scale) != degree_at(curve, step + 1, scale)
+}
+
+// The rate of the segment that begins at this step, before it's rounded.
+fn written_rate(curve: Curve, step: Size, scale: Scale) -> Rate {
+  match curve.steps[step] {
+    :ramp(_, rate) | :cool(_, rate) if moves(curve, step, scale) => rate
+    :ramp(_, _) | :cool(_, _) | :hold(_) => curve.kiln.heating  // It's a segment of opening holds.
+  }
+}
+
+// How long the steps in `from..to` take. The curve's own times won't do, as they're rounded up.
+fn minutes_for(curve: Curve, from: Size, to: Size) -> Int {
+  var total = Total.new()
+  for step in from..to { total.add(exact_time(curve, step)) }
+  Int(total.nearest_minute())
+}
+
+fn exact_time(curve: Curve, step: Size) -> Hours {
+  rise = curve.points[step + 1].temperature.ticks - curve.points[step].temperature.ticks
+  match curve.steps[step] {
+    :ramp(_, rate) | :cool(_, rate) => Hours {
+      numerator: rise.abs(),
+      denominator: rate.ticks_per_hour,
+    }
+    :hold(time) => Hours { numerator: time.microseconds, denominator: firing.microseconds_per_hour }
+  }
+}
+
+fn degree_at(curve: Curve, point: Size, scale: Scale) -> Int {
+  whole_degree(curve.points[point].temperature, curve.kiln.top, scale)
+}
+
+fn whole_degree(temperature: Temperature, top: Temperature, scale: Scale) -> Int {
+  coldest = -(scale.zero / scale.ticks_per_degree)
+  hottest = (top.ticks - scale.zero).floor_div(scale.ticks_per_degree)
+  min(max(nearest_degree(temperature.ticks - scale.zero, scale), coldest), hottest)
+}
+
+fn whole_rate(rate: Rate, limit: Rate, scale: Scale) -> Int {
+  min(nearest_degree(rate.ticks_per_hour, scale), limit.ticks_per_hour / scale.ticks_per_degree)
+}
+
+// A half goes upward, even below zero.
+fn nearest_degree(ticks: Int, scale: Scale) -> Int {
+  Int((i128(ticks) + scale.ticks_per_degree / 2).floor_div(scale.ticks_per_degree))
+}

@@ -1,0 +1,75 @@
+import ./schedule
+
+const kiln = "kiln top 1300C\nkiln heating 300C/h\nkiln cooling 200C/h\n"
+const celsius = Controller { scale: :celsius }
+const fahrenheit = Controller { scale: :fahrenheit }
+
+// Returns the segments, or else the step that's at fault and the message.
+fn outcome(source: Str, controller: Controller = celsius) -> Text {
+  program = Program.new(schedule.run(source).curve, controller) catch Misfit(misfit) {
+    return "{misfit.step}: {misfit.message()}"
+  }
+
+  program.segments.map(it => "{it.rate}/h to {it.target} hold {it.hold}").join(", ")
+}
+
+test "a target goes to the nearest degree, and a half goes up" {
+  expect outcome(kiln + "ramp to 600.5C at 100C/h") == "100/h to 601 hold 0"
+  expect outcome(kiln + "ramp to 600.499999C at 100C/h") == "100/h to 600 hold 0"
+  expect outcome(kiln + "cool to -4.5C at 100C/h") == "100/h to -4 hold 0"
+  expect outcome(kiln + "cool to -4.500001C at 100C/h") == "100/h to -5 hold 0"
+  expect outcome(kiln + "ramp to 102.5C at 100C/h", fahrenheit) == "180/h to 217 hold 0"
+}
+
+test "a target stays inside the top and absolute zero, and the top comes first" {
+  expect outcome(kiln.replace("1300C", "2350F") + "ramp to 2350F at 1C/h") == "1/h to 1287 hold 0"
+  expect outcome(kiln + "cool to -273.15C at 5C/h", fahrenheit) == "9/h to -459 hold 0"
+
+  frozen = kiln.replace("1300C", "-273.1C") + "start at -273.15C\nhold for 1h"
+  expect outcome(frozen) == "300/h to -274 hold 60"
+  expect outcome(frozen, fahrenheit) == "540/h to -460 hold 60"
+}
+
+test "a rate goes to the nearest degree that its own limit allows" {
+  uneven = "kiln top 1300C\nkiln heating 100.9C/h\nkiln cooling 200.9C/h\n"
+  expect outcome(uneven + "ramp to 90C at 100.5C/h\ncool to 20C at 100.5C/h")
+    == "100/h to 90 hold 0, 101/h to 20 hold 0"
+  expect outcome(uneven + "ramp to 90C at 0.5C/h\ncool to 20C at 200.9C/h")
+    == "1/h to 90 hold 0, 200/h to 20 hold 0"
+}
+
+test "holds are added before they're rounded, with any step that stays on its degree" {
+  warm = kiln + "ramp to 100C at 50C/h\n"
+  expect outcome(warm + "hold for 20s\n".repeat(2)) == "50/h to 100 hold 1"
+  expect outcome(warm + "ramp to 100.4C at 0.1C/h\nhold for 5min\ncool to 99.5C at 0.9C/h")
+    == "50/h to 100 hold 305"
+  expect outcome(warm + "ramp to 100.4C at 1C/h", fahrenheit)
+    == "90/h to 212 hold 0, 2/h to 213 hold 0"
+}
+
+test "a hold that's a hair under half a minute goes down, though the curve rounds it up" {
+  warm = kiln + "ramp to 100C at 50C/h\n"
+  expect outcome(warm + "ramp to 100.4C at 48.000001C/h\nhold for 0s") == "50/h to 100 hold 0"
+  expect outcome(warm + "ramp to 100.1C at 84C/h\ncool to 99.5C at 84C/h") == "50/h to 100 hold 1"
+  expect outcome(warm + "ramp to 100.1C at 84C/h\ncool to 99.5C at 84.000001C/h")
+    == "50/h to 100 hold 0"
+}
+
+test "opening holds make a segment, unless they come to no minutes" {
+  expect outcome(kiln + "hold for 30s\ncool to 10C at 5C/h")
+    == "300/h to 20 hold 1, 5/h to 10 hold 0"
+  expect outcome(kiln + "hold for 29s\ncool to 10C at 5C/h") == "5/h to 10 hold 0"
+  expect outcome(kiln + "cool to 19.8C at 0.1C/h") == "300/h to 20 hold 120"
+  expect outcome(kiln + "hold for 29s") == ""
+}
+
+test "a rate that comes to 0 is refused where its segment begins" {
+  expect outcome(kiln + "hold for 1h\ncool to 10C at 0.4C/h\nramp to 20C at 0.1C/h")
+    == "1: this segment's rate of 0.4°C/h (0.7°F/h) comes to 0 in whole °C/h; "
+      + "if the controller takes a time for each ramp, use `--timed`"
+  expect outcome(kiln + "cool to 10C at 0.4C/h", fahrenheit) == "1/h to 50 hold 0"
+
+  feeble = kiln.replace("300C/h", "0.9C/h")
+  first = each("ramp to 30C at 0.9C/h", "hold for 0h\nhold for 1h", "cool to 19.9C at 1C/h")
+  expect outcome(feeble + first).starts_with("0: this segment's rate of 0.9°C/h")
+}
