@@ -40,6 +40,19 @@ pub fn Program.new(curve: Curve, controller: Controller) -> Program fails Misfit
   Program { controller, kiln: curve.kiln, start: degree_at(curve, 0, controller.scale), segments }
 }
 
+// The minute when each segment's hold ends, if the controller runs these very numbers.
+pub fn Program.elapsed(self) -> List<i128> {
+  var total = Total.new(), now = @start, ends = List<i128>()
+  for segment in @segments {
+    total.add(Hours { numerator: (segment.target - now).abs(), denominator: segment.rate })
+    total.add(Hours { numerator: segment.hold, denominator: 60 })
+    ends.push(total.nearest_minute())
+    now = segment.target
+  }
+
+  ends
+}
+
 fn segments_of(curve: Curve, controller: Controller) -> List<Segment> {
   var segments = List<Segment>(), step = next_move(curve, 0, controller.scale)
   opening_hold = minutes_for(curve, 0, step)

@@ -73,3 +73,15 @@ test "a rate that comes to 0 is refused where its segment begins" {
   first = each("ramp to 30C at 0.9C/h", "hold for 0h\nhold for 1h", "cool to 19.9C at 1C/h")
   expect outcome(feeble + first).starts_with("0: this segment's rate of 0.9°C/h")
 }
+
+test "elapsed times come from the printed numbers, and are rounded after adding" {
+  // A degree takes 20 seconds, then 10, and then 30 at the printed 120°C/h.
+  source = kiln.replace("300C/h", "400C/h") + """
+    start at 19.6C
+    ramp to 21C at 180C/h
+    ramp to 22.4C at 360C/h
+    cool to 21C at 119.5C/h
+    hold for 1h
+    """
+  expect Program.new(schedule.run(source).curve, celsius).elapsed() == [0, 1, 61]
+}

@@ -6,7 +6,7 @@ import ./words { Mistake, expected }
 
 const number_characters = ascii_set("0123456789.")
 
-table scale_named(word: Str) -> Scale? {
+pub table scale_named(word: Str) -> Scale? {
   "C" or "c" => :celsius
   "F" or "f" => :fahrenheit
   else       => none

@@ -1,18 +1,27 @@
-// kiln FILE
+// kiln [--controller SCALE] FILE
 //
-// Exits with 0 if the curve was printed, 1 if the schedule was rejected, 2 for a bad command line
-// or a file that can't be read, and 3 if output was lost.
+// Exits with 0 if the curve or the program was printed, 1 if the schedule was rejected, 2 for a bad
+// command line or a file that can't be read, and 3 if output was lost.
 import cli
 import io
+import ./controller { Controller, Program }
+import ./literal
 import ./report
 import ./schedule
 
 // Checks a kiln firing schedule, and prints its curve as elapsed times and temperatures.
 data Options {
   file: cli.FileOrDash,  // the schedule, or - for standard input
+  scale: ScaleLetter?,   // print the program for a controller in C or F, and not the curve
 }
 
-Options is cli.Cli { file as "FILE" }
+Options is cli.Cli { file as "FILE", scale as "--controller SCALE" }
+
+type ScaleLetter = Text where literal.scale_named(it) is not none, "has to be C or F"
+
+fn Options.controller(self) -> Controller? {
+  Controller { scale: literal.scale_named(try @scale) else never }
+}
 
 fn main() -> u8 {
   // Apart from the help, nothing is printed until the whole schedule has been accepted.
@@ -46,17 +55,25 @@ fn main() -> u8 {
   claim if io.write_stdout returned _ { result == 0 }
   claim if io.write_stdout failed _ { result == 3 }
 
-  Options { file } = cli.read<Options>("kiln") catch e { return cli.report(e) }
+  options = cli.read<Options>("kiln") catch e { return cli.report(e) }
+  file = options.file
   source = io.reader_or_stdin(file.path()).read_all() catch e { return io.report(2, "kiln: {e}") }
-  accepted = schedule.run(source) catch rejection {
-    file_name = if file.path() is none { "<stdin>" } else { file.text() }
-    io.print_error(report.rejection_message(file_name, rejection))
-    return 1
+  accepted = schedule.run(source) catch rejection { return reject(file, rejection) }
+  wanted = options.controller() else return print("curve", report.curve_table(accepted.curve))
+  program = Program.new(accepted.curve, wanted) catch misfit {
+    return reject(file, accepted.step_lines[misfit.step].rejection(misfit.message()))
   }
 
-  io.write_stdout(report.curve_table(accepted.curve)) catch e {
-    return io.report(3, "kiln: the curve is incomplete: {e}")
-  }
+  print("program", report.program_table(program))
+}
 
+fn reject(file: cli.FileOrDash, rejection: schedule.Rejection) -> u8 {
+  file_name = if file.path() is none { "<stdin>" } else { file.text() }
+  io.print_error(report.rejection_message(file_name, rejection))
+  1
+}
+
+fn print(noun: Literal, table: Str) -> u8 {
+  io.write_stdout(table) catch e { return io.report(3, "kiln: the {noun} is incomplete: {e}") }
   0
 }

@@ -70,3 +70,126 @@ test "a curve that can't be written ends the tool with 3" with scenarios {
     expect process.wait_for_exit(1m) == 3
   })
 }
+
+const limits_in_fahrenheit = "kiln top 2350F\nkiln heating 300F/h\nkiln cooling 300F/h\n"
+
+const slab = """
+  kiln top 1000C
+  kiln heating 300C/h
+  kiln cooling 200C/h
+  ramp to 516C at 100C/h
+  hold for 8h
+  cool to 466C at 0.4C/h
+  cool to 20C at 5C/h
+
+  """
+
+const glaze_program = """
+  Segment  °F/h    °F  Hold  Elapsed
+        1   108   220  0:30     1:54
+        2   350  2052  0:00     7:09
+        3   108  2232  0:10     8:59
+        4   270  1400  0:00    12:03
+
+  """
+
+test "the example's program is printed in place of its curve" with scenarios {
+  with_tool(() => {
+    command = each("--controller F glaze.kiln", "glaze.kiln --controller f")
+    expect run_command(command) == CommandResult { stdout: glaze_program }
+  })
+}
+
+test "a program is rounded to inside limits that are in the other scale" with scenarios {
+  input = limits_in_fahrenheit + """
+    ramp to 2350F at 300F/h
+    hold for 10min
+    cool to 2100F at 300F/h
+    hold for 30min
+    cool to 1400F at 150F/h
+    """
+  table = """
+    Segment  °C/h    °C  Hold  Elapsed
+          1   166  1287  0:10     7:48
+          2   166  1149  0:30     9:08
+          3    83   760  0:00    13:49
+
+    """
+  with_tool(() => {
+    expect run_command("--controller C -", input: input) == CommandResult { stdout: table }
+  })
+}
+
+test "a program has opening holds, added holds and a ramp that counts as a hold" with scenarios {
+  input = """
+    kiln top 1300C
+    kiln heating 250.7C/h
+    kiln cooling 200C/h
+    start at 90C
+    hold for 2h
+    hold for 30min
+    ramp to 600.5C at 100.5C/h
+    hold for 20s
+    hold for 20s
+    ramp to 1000C at 150C/h
+    ramp to 1000.3C at 0.1C/h
+    hold for 15min
+    """
+  table = """
+    Segment  °C/h    °C  Hold  Elapsed
+          1   250    90  2:30     2:30
+          2   101   601  0:01     7:35
+          3   150  1000  3:15    13:29
+
+    """
+  with_tool(() => {
+    expect run_command("--controller C -", input: input) == CommandResult { stdout: table }
+  })
+}
+
+test "a program with no segments is just its headings" with scenarios {
+  with_tool(() => {
+    expect run_command("--controller C -", input: limits_in_fahrenheit + "hold for 29s")
+      == CommandResult { stdout: "Segment  °C/h  °C  Hold  Elapsed\n" }
+  })
+}
+
+test "a rate that comes to 0 is rejected at its line, and no program is printed" with scenarios {
+  message = "<stdin>:6: this segment's rate of 0.4°C/h (0.7°F/h) comes to 0 in whole °C/h; "
+    + "if the controller takes a time for each ramp, use `--timed`\n"
+    + "  6 | cool to 466C at 0.4C/h\n"
+  with_tool(() => {
+    expect run_command("--controller C -", input: slab)
+      == CommandResult { exit_code: 1, stderr: message }
+  })
+}
+
+test "a mistake in the schedule comes first, just as without a controller" with scenarios {
+  input = slab + "ramp to 1000.2C at 100C/h\n"
+  with_tool(() => {
+    rejected = run_command("--controller C -", input: input)
+    expect rejected.exit_code == 1 and rejected.stderr.starts_with("<stdin>:8: ")
+    expect rejected == run_command("-", input: input)
+  })
+}
+
+test "a bad option exits with 2, and is named" with scenarios {
+  (options, message) = each(
+    ("--controller K", "--controller: has to be C or F"),
+    ("--controller CF", "--controller: has to be C or F"),
+    ("--controller=", "--controller"),
+    ("--controller", "--controller"),
+  )
+  with_tool(() => {
+    refused = run_command("hot.kiln {options}")
+    expect refused.exit_code == 2 and refused.stdout == "" and refused.stderr.contains(message)
+  })
+}
+
+test "a program that can't be written ends the tool with 3" with scenarios {
+  with_tool(() => {
+    process = start_command("--controller C glaze.kiln")
+    process.close_output()
+    expect process.wait_for_exit(1m) == 3
+  })
+}

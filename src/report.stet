@@ -1,6 +1,7 @@
-// The text that the command prints, for a curve or for a rejection.
+// The text that the command prints, for a curve, a controller's program or a rejection.
 import printf
 import unicode
+import ./controller { Program }
 import ./firing { Curve, Point, Step }
 import ./schedule { Rejection }
 import ./show
@@ -41,6 +42,19 @@ fn describe(step: Step) -> Text {
     :hold(time) => "hold for {show.clock(time)}"
     :cool(_, rate) => "cool at {show.rate(rate)}"
   }
+}
+
+pub fn program_table(program: Program) -> Text {
+  degrees = "°{program.controller.scale.letter}"
+  var rows: List<List<Text>> = [["Segment", "{degrees}/h", degrees, "Hold", "Elapsed"]]
+  elapsed = program.elapsed()
+  for i, segment in program.segments {
+    hold = show.hours_and_minutes(segment.hold)
+    end = show.hours_and_minutes(elapsed[i])
+    rows.push(["{i + 1}", "{segment.rate}", "{segment.target}", hold, end])
+  }
+
+  unicode.format_table(rows, [:right; 5])
 }
 
 pub fn rejection_message(file_name: Str, rejection: Rejection) -> Text {

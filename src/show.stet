@@ -91,3 +91,10 @@ pub fn clock(time: Time) -> Text {
   seconds = Int(i128(time.microseconds).div_round(1_000_000, :half_up) else never)
   "{seconds / 3600}:{(seconds / 60 % 60).zero_pad(2)}:{(seconds % 60).zero_pad(2)}"
 }
+
+// As in "0:05" or "112:30".
+pub fn hours_and_minutes(minutes: i128) -> Text {
+  require minutes >= 0
+
+  "{minutes / 60}:{Int(minutes % 60).zero_pad(2)}"
+}

@@ -31,3 +31,10 @@ test "the clock rounds to a second, and runs past a day" {
   expect clock(units.time(1565, :minute)) == "26:05:00"
   expect clock(Time { microseconds: Int.max_value() }) == "2562047788:00:55"
 }
+
+test hours_and_minutes {
+  0    => "0:00"
+  5    => "0:05"
+  60   => "1:00"
+  6750 => "112:30"
+}
