@@ -5,10 +5,13 @@ import ./hours { Hours, Total }
 import ./show
 import ./units { Rate, Scale, Temperature }
 
-pub data Controller { scale: Scale }
+pub data Controller { scale: Scale, is_timed: Bool = false }
+
+// How a segment gets to its target: at so many degrees an hour, or in so many minutes.
+pub type Pace = per_hour(Int) | minutes(Int)
 
 // `step` is the index of the curve's step that begins it. `hold` is in minutes.
-pub data Segment { step: Size, rate: Int, target: Int, hold: Int }
+pub data Segment { step: Size, pace: Pace, target: Int, hold: Int }
 
 pub type Program {
   pub readonly controller: Controller,
@@ -31,7 +34,7 @@ pub fn Misfit.message(self) -> Text {
 pub fn Program.new(curve: Curve, controller: Controller) -> Program fails Misfit {
   segments = segments_of(curve, controller)
   for segment in segments {
-    if segment.rate == 0 {
+    if segment.pace is :per_hour(0) {
       rate = written_rate(curve, segment.step, controller.scale)
       fail Misfit { step: segment.step, reason: :too_slow(rate, controller.scale) }
     }
@@ -44,7 +47,11 @@ pub fn Program.new(curve: Curve, controller: Controller) -> Program fails Misfit
 pub fn Program.elapsed(self) -> List<i128> {
   var total = Total.new(), now = @start, ends = List<i128>()
   for segment in @segments {
-    total.add(Hours { numerator: (segment.target - now).abs(), denominator: segment.rate })
+    total.add(match segment.pace {
+      :per_hour(rate) => Hours { numerator: (segment.target - now).abs(), denominator: rate }
+      :minutes(minutes) => Hours { numerator: minutes, denominator: 60 }
+    })
+
     total.add(Hours { numerator: segment.hold, denominator: 60 })
     ends.push(total.nearest_minute())
     now = segment.target
@@ -72,13 +79,17 @@ fn segments_of(curve: Curve, controller: Controller) -> List<Segment> {
 fn segment_at(curve: Curve, step: Size, hold: Int, controller: Controller) -> Segment {
   scale = controller.scale
   target = degree_at(curve, step + 1, scale)
-  limit = if target < degree_at(curve, step, scale) {
-    curve.kiln.cooling
+  rise = target - degree_at(curve, step, scale)
+  limit = if rise < 0 { curve.kiln.cooling } else { curve.kiln.heating }
+  pace: Pace = if not controller.is_timed {
+    :per_hour(whole_rate(written_rate(curve, step, scale), limit, scale))
+  } else if rise == 0 {
+    :minutes(0)
   } else {
-    curve.kiln.heating
+    :minutes(max(minutes_for(curve, step, step + 1), fewest_minutes(rise.abs(), limit, scale)))
   }
 
-  Segment { step, rate: whole_rate(written_rate(curve, step, scale), limit, scale), target, hold }
+  Segment { step, pace, target, hold }
 }
 
 // The first step from this one on that changes the whole degree, or else the number of steps.
@@ -130,6 +141,11 @@ fn whole_degree(temperature: Temperature, top: Temperature, scale: Scale) -> Int
 
 fn whole_rate(rate: Rate, limit: Rate, scale: Scale) -> Int {
   min(nearest_degree(rate.ticks_per_hour, scale), limit.ticks_per_hour / scale.ticks_per_degree)
+}
+
+fn fewest_minutes(degrees: Int, limit: Rate, scale: Scale) -> Int {
+  ticks = i128(degrees) * scale.ticks_per_degree
+  Int((ticks * 60).div_round(limit.ticks_per_hour, :ceiling) else never)
 }
 
 // A half goes upward, even below zero.

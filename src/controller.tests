@@ -3,6 +3,7 @@ import ./schedule
 const kiln = "kiln top 1300C\nkiln heating 300C/h\nkiln cooling 200C/h\n"
 const celsius = Controller { scale: :celsius }
 const fahrenheit = Controller { scale: :fahrenheit }
+const timed = Controller { scale: :celsius, is_timed: true }
 
 // Returns the segments, or else the step that's at fault and the message.
 fn outcome(source: Str, controller: Controller = celsius) -> Text {
@@ -10,7 +11,14 @@ fn outcome(source: Str, controller: Controller = celsius) -> Text {
     return "{misfit.step}: {misfit.message()}"
   }
 
-  program.segments.map(it => "{it.rate}/h to {it.target} hold {it.hold}").join(", ")
+  program.segments.map(it => "{pace_text(it.pace)} to {it.target} hold {it.hold}").join(", ")
+}
+
+fn pace_text(pace: Pace) -> Text {
+  match pace {
+    :per_hour(rate) => "{rate}/h"
+    :minutes(minutes) => "{minutes}min"
+  }
 }
 
 test "a target goes to the nearest degree, and a half goes up" {
@@ -84,4 +92,25 @@ test "elapsed times come from the printed numbers, and are rounded after adding"
     hold for 1h
     """
   expect Program.new(schedule.run(source).curve, celsius).elapsed() == [0, 1, 61]
+}
+
+test "a timed step takes its own time, to the nearest minute" {
+  expect outcome(kiln + "ramp to 23C at 120C/h", timed) == "2min to 23 hold 0"
+  expect outcome(kiln + "ramp to 23C at 120.000001C/h", timed) == "1min to 23 hold 0"
+  expect outcome(kiln + "cool to 18.6C at 0.1C/h\nhold for 5min", timed) == "840min to 19 hold 5"
+}
+
+test "a timed step takes longer if its whole degrees would pass its own limit" {
+  expect outcome(kiln + "ramp to 30C at 300C/h", timed) == "2min to 30 hold 0"
+  expect outcome(kiln + "ramp to 31C at 300C/h", timed) == "3min to 31 hold 0"
+  expect outcome(kiln + "cool to 16C at 200C/h", timed) == "2min to 16 hold 0"
+
+  // This takes 12 seconds, but the controller goes a whole degree, from 20 to 21.
+  feeble = kiln.replace("300C/h", "3C/h")
+  expect outcome(feeble + "start at 20.49C\nramp to 20.5C at 3C/h", timed) == "20min to 21 hold 0"
+}
+
+test "timed opening holds take no time to reach the start, however slow the kiln" {
+  expect outcome(kiln.replace("300C/h", "0.9C/h") + "ramp to 20.3C at 0.3C/h\nhold for 1h", timed)
+    == "0min to 20 hold 120"
 }

@@ -1,4 +1,4 @@
-// kiln [--controller SCALE] FILE
+// kiln [--controller SCALE [--timed]] FILE
 //
 // Exits with 0 if the curve or the program was printed, 1 if the schedule was rejected, 2 for a bad
 // command line or a file that can't be read, and 3 if output was lost.
@@ -13,14 +13,15 @@ import ./schedule
 data Options {
   file: cli.FileOrDash,  // the schedule, or - for standard input
   scale: ScaleLetter?,   // print the program for a controller in C or F, and not the curve
-}
+  timed: Bool,           // give the program a time to reach each target, in place of a rate
+} where scale is not none or not timed, "--timed needs --controller"
 
 Options is cli.Cli { file as "FILE", scale as "--controller SCALE" }
 
 type ScaleLetter = Text where literal.scale_named(it) is not none, "has to be C or F"
 
 fn Options.controller(self) -> Controller? {
-  Controller { scale: literal.scale_named(try @scale) else never }
+  Controller { scale: literal.scale_named(try @scale) else never, is_timed: @timed }
 }
 
 fn main() -> u8 {

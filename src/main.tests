@@ -147,6 +147,29 @@ test "a program has opening holds, added holds and a ramp that counts as a hold"
   })
 }
 
+test "a timed program has a time in place of each rate" with scenarios {
+  input = limits_in_fahrenheit + """
+    ramp to 1000C at 100C/h
+    ramp to 1001C at 160C/h
+    ramp to 2350F at 300F/h
+    hold for 10min
+    cool to 516C at 150C/h
+    cool to 466C at 0.4C/h
+    """
+  table = """
+    Segment    Ramp    °C  Hold  Elapsed
+          1    9:48  1000  0:00     9:48
+          2    0:01  1001  0:00     9:49
+          3    1:43  1287  0:10    11:42
+          4    5:09   516  0:00    16:51
+          5  125:00   466  0:00   141:51
+
+    """
+  with_tool(() => {
+    expect run_command("--timed --controller c -", input: input) == CommandResult { stdout: table }
+  })
+}
+
 test "a program with no segments is just its headings" with scenarios {
   with_tool(() => {
     expect run_command("--controller C -", input: limits_in_fahrenheit + "hold for 29s")
@@ -179,6 +202,7 @@ test "a bad option exits with 2, and is named" with scenarios {
     ("--controller CF", "--controller: has to be C or F"),
     ("--controller=", "--controller"),
     ("--controller", "--controller"),
+    ("--timed", "--timed needs --controller"),
   )
   with_tool(() => {
     refused = run_command("hot.kiln {options}")

@@ -46,12 +46,18 @@ fn describe(step: Step) -> Text {
 
 pub fn program_table(program: Program) -> Text {
   degrees = "°{program.controller.scale.letter}"
-  var rows: List<List<Text>> = [["Segment", "{degrees}/h", degrees, "Hold", "Elapsed"]]
+  pace_heading = if program.controller.is_timed { Text("Ramp") } else { "{degrees}/h" }
+  var rows: List<List<Text>> = [["Segment", pace_heading, degrees, "Hold", "Elapsed"]]
   elapsed = program.elapsed()
   for i, segment in program.segments {
+    pace = match segment.pace {
+      :per_hour(rate) => "{rate}"
+      :minutes(minutes) => show.hours_and_minutes(minutes)
+    }
+
     hold = show.hours_and_minutes(segment.hold)
     end = show.hours_and_minutes(elapsed[i])
-    rows.push(["{i + 1}", "{segment.rate}", "{segment.target}", hold, end])
+    rows.push(["{i + 1}", pace, "{segment.target}", hold, end])
   }
 
   unicode.format_table(rows, [:right; 5])
