@@ -5,7 +5,10 @@ import ./hours { Hours, Total }
 import ./show
 import ./units { Rate, Scale, Temperature }
 
-pub data Controller { scale: Scale, is_timed: Bool = false }
+// How many segments a controller holds.
+pub type Capacity = Int where it >= 1
+
+pub data Controller { scale: Scale, is_timed: Bool = false, capacity: Capacity? = none }
 
 // How a segment gets to its target: at so many degrees an hour, or in so many minutes.
 pub type Pace = per_hour(Int) | minutes(Int)
@@ -22,10 +25,12 @@ pub type Program {
 
 // Why the controller can't take a program, and the step that begins the segment at fault.
 pub data Misfit { step: Size, reason: Reason }
-pub type Reason = too_slow(Rate, Scale)
+pub type Reason = too_many(needed: Size, Capacity) | too_slow(Rate, Scale)
 
 pub fn Misfit.message(self) -> Text {
   match @reason {
+    :too_many(needed, capacity) =>
+      "the program needs {needed} segments, but the controller only holds {capacity}"
     :too_slow(rate, scale) => "this segment's rate of {show.rate(rate)} comes to 0 in whole "
       + "°{scale.letter}/h; if the controller takes a time for each ramp, use `--timed`"
   }
@@ -33,7 +38,11 @@ pub fn Misfit.message(self) -> Text {
 
 pub fn Program.new(curve: Curve, controller: Controller) -> Program fails Misfit {
   segments = segments_of(curve, controller)
-  for segment in segments {
+  for index, segment in segments {
+    if controller.capacity is some(capacity) and index == capacity {
+      fail Misfit { step: segment.step, reason: :too_many(segments.size, capacity) }
+    }
+
     if segment.pace is :per_hour(0) {
       rate = written_rate(curve, segment.step, controller.scale)
       fail Misfit { step: segment.step, reason: :too_slow(rate, controller.scale) }

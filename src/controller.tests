@@ -114,3 +114,30 @@ test "timed opening holds take no time to reach the start, however slow the kiln
   expect outcome(kiln.replace("300C/h", "0.9C/h") + "ramp to 20.3C at 0.3C/h\nhold for 1h", timed)
     == "0min to 20 hold 120"
 }
+
+test "a program is refused at the first segment that doesn't fit, counting opening holds" {
+  source = kiln
+    + "hold for 1h\nramp to 20.1C at 9C/h\nramp to 90C at 9C/h\nhold for 1h\n"
+    + "cool to 20C at 9C/h"
+  controller = each(celsius, timed)
+  expect outcome(source, Controller { ..controller, capacity: 3 }) == outcome(source, controller)
+  expect outcome(source, Controller { ..controller, capacity: 2 })
+    == "4: the program needs 3 segments, but the controller only holds 2"
+  expect outcome(source, Controller { ..controller, capacity: 1 })
+    == "2: the program needs 3 segments, but the controller only holds 1"
+}
+
+test "the earlier refusal is reported, and at one step the count" {
+  source = kiln + """
+    ramp to 30C at 9C/h
+    ramp to 40C at 9C/h
+    ramp to 50C at 0.1C/h
+    ramp to 60C at 9C/h
+    """
+  expect outcome(source, Controller { ..celsius, capacity: 1 })
+    .starts_with("1: the program needs 4")
+  expect outcome(source, Controller { ..celsius, capacity: 2 })
+    .starts_with("2: the program needs 4")
+  expect outcome(source, Controller { ..celsius, capacity: 3 })
+    .starts_with("2: this segment's rate")
+}

@@ -1,4 +1,4 @@
-// kiln [--controller SCALE [--timed]] FILE
+// kiln [--controller SCALE [--timed] [--segments N]] FILE
 //
 // Exits with 0 if the curve or the program was printed, 1 if the schedule was rejected, 2 for a bad
 // command line or a file that can't be read, and 3 if output was lost.
@@ -12,16 +12,22 @@ import ./schedule
 // Checks a kiln firing schedule, and prints its curve as elapsed times and temperatures.
 data Options {
   file: cli.FileOrDash,  // the schedule, or - for standard input
-  scale: ScaleLetter?,   // print the program for a controller in C or F, and not the curve
-  timed: Bool,           // give the program a time to reach each target, in place of a rate
-} where scale is not none or not timed, "--timed needs --controller"
+  scale: ScaleLetter?,  // print the program for a controller in C or F, and not the curve
+  timed: Bool,  // give the program a time to reach each target, in place of a rate
+  segments: controller.Capacity?,  // reject a program that has more than N segments
+}
+  where scale is not none or not timed, "--timed needs --controller",
+    scale is not none or segments is none, "--segments needs --controller"
 
-Options is cli.Cli { file as "FILE", scale as "--controller SCALE" }
+Options is cli.Cli {
+  file as "FILE", scale as "--controller SCALE", segments as "--segments N"
+}
 
 type ScaleLetter = Text where literal.scale_named(it) is not none, "has to be C or F"
 
 fn Options.controller(self) -> Controller? {
-  Controller { scale: literal.scale_named(try @scale) else never, is_timed: @timed }
+  scale = literal.scale_named(try @scale) else never
+  Controller { scale, is_timed: @timed, capacity: @segments }
 }
 
 fn main() -> u8 {

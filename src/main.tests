@@ -95,7 +95,11 @@ const glaze_program = """
 
 test "the example's program is printed in place of its curve" with scenarios {
   with_tool(() => {
-    command = each("--controller F glaze.kiln", "glaze.kiln --controller f")
+    command = each(
+      "--controller F glaze.kiln",
+      "--controller F --segments 4 glaze.kiln",
+      "--segments 5 glaze.kiln --controller f",
+    )
     expect run_command(command) == CommandResult { stdout: glaze_program }
   })
 }
@@ -187,10 +191,27 @@ test "a rate that comes to 0 is rejected at its line, and no program is printed"
   })
 }
 
+test "a program that's too long is rejected at its line, with the count" with scenarios {
+  message = """
+    glaze.kiln:15: the program needs 4 segments, but the controller only holds 3
+      15 | cool to 1400F at 150C/h
+
+    """
+  with_tool(() => {
+    expect run_command("--segments 3 --controller F glaze.kiln")
+      == CommandResult { exit_code: 1, stderr: message }
+  })
+}
+
+test "the help lists the controller's options" with scenarios {
+  option = each("--controller SCALE", "--timed", "--segments N")
+  with_tool(() => { expect run_command("--help").stdout.contains(option) })
+}
+
 test "a mistake in the schedule comes first, just as without a controller" with scenarios {
   input = slab + "ramp to 1000.2C at 100C/h\n"
   with_tool(() => {
-    rejected = run_command("--controller C -", input: input)
+    rejected = run_command("--controller C {each("", "--segments 1 ")}-", input: input)
     expect rejected.exit_code == 1 and rejected.stderr.starts_with("<stdin>:8: ")
     expect rejected == run_command("-", input: input)
   })
@@ -203,6 +224,11 @@ test "a bad option exits with 2, and is named" with scenarios {
     ("--controller=", "--controller"),
     ("--controller", "--controller"),
     ("--timed", "--timed needs --controller"),
+    ("--segments 4", "--segments needs --controller"),
+    ("--controller C --segments 0", "--segments"),
+    ("--controller C --segments -1", "--segments"),
+    ("--controller C --segments 1.5", "--segments"),
+    ("--controller C --segments many", "--segments"),
   )
   with_tool(() => {
     refused = run_command("hot.kiln {options}")
