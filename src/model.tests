@@ -1,8 +1,11 @@
 // Writes generated schedules in a mix of scales, and compares what's printed with a model that
 // shares no code with the program. The model holds every temperature and rate in ten-millionths of
 // a degree Fahrenheit, in which six places of Celsius are exact too.
+import big { Integer }
+import ./controller { Controller, Program }
 import ./report
 import ./schedule
+import ./units
 
 const million = 1_000_000
 const freezing = 320_000_000
@@ -86,6 +89,9 @@ data Quantity { text: Text, worth: Int }
 // Any of the reasons may be given, if the line has several faults.
 data Fault { line_number: Int, reasons: List<Text> }
 
+// A step takes `length / per_hour` hours. A ramp's or a cool's `per_hour` is its rate.
+data Taken { line_number: Int, verb: Text, from: Int, to: Int, length: Int, per_hour: Int }
+
 type Model {
   lines: List<Text> = [],
   names: Map<Name, Int> = Map(),
@@ -95,6 +101,7 @@ type Model {
   now: Int = 680_000_000,
   microseconds: i128 = 0,
   rows: List<List<Text>> = [],
+  steps: List<Taken> = [],
   fault: Fault? = none,
 }
 
@@ -226,6 +233,7 @@ fn Model.add(edit self, move: Move) {
       microseconds = millionths * 3600 / unit.per_hour
       @begin()
       @require_that(microseconds >= 0, "less than no time")
+      @note_step("hold", @now, microseconds, 3600 * million)
       @arrive(microseconds, @now, "hold for {clock_text(max(microseconds, 0))}")
       "hold for {short_text(millionths, 6)}{unit.word}  # soak"
     }
@@ -264,7 +272,12 @@ fn Model.travel(edit self, verb: Str, to: Int, rate: Int) {
 
   if @fault is not none { return }
   rounded_up = (i128((to - @now).abs()) * 3600 * million + rate - 1) / rate
+  @note_step(verb, to, (to - @now).abs(), rate)
   @arrive(rounded_up, to, "{verb} at {rate_text(rate)}")
+}
+
+fn Model.note_step(edit self, verb: Str, to: Int, length: Int, per_hour: Int) {
+  @steps.push(Taken { line_number: @lines.size + 1, verb, from: @now, to, length, per_hour })
 }
 
 fn Model.arrive(edit self, microseconds: i128, at: Int, description: Str) {
@@ -367,4 +380,196 @@ test "a line that's among the limits is judged as the model says" (opening: Open
   moves.insert(each(0..3), early)
   for move in moves { model.add(move) }
   expect_agreement(model)
+}
+
+// The rest is about a controller's program.
+
+// The nearest minute to a sum of fractions of an hour.
+fn summed_minutes(fractions: [(Int, Int)]) -> Int {
+  var above = Integer.from_int(0), below = Integer.from_int(1)
+  for (length, per_hour) in fractions {
+    above = above.mul_int(per_hour).add(below.mul_int(length))
+    below = below.mul_int(per_hour)
+  }
+
+  above.mul_int(60).div_rounded(below, :half_up)?.to_int() else panic("it fits")
+}
+
+fn minutes_text(minutes: Int) -> Text { "{minutes / 60}:{(minutes % 60).zero_pad(2)}" }
+
+fn Model.whole_degree(self, worth: Int, scale: Scale) -> Int {
+  one = scale.millionth * million
+  var whole = (worth - scale.zero + one / 2).floor_div(one)
+  while scale.zero + whole * one < absolute_zero { whole += 1 }
+  while scale.zero + whole * one > (@top else panic("it's declared")) { whole -= 1 }
+  whole
+}
+
+// `lead` is the ramp or the cool, which opening holds don't have.
+data Group { line_number: Int, lead: Taken?, holds: List<(Int, Int)> = [] }
+
+fn Model.groups(self, scale: Scale) -> List<Group> {
+  var groups: List<Group> = [Group { line_number: @steps[0].line_number, lead: none }]
+  for step in @steps {
+    if @whole_degree(step.from, scale) == @whole_degree(step.to, scale) {
+      groups[groups.size - 1].holds.push((step.length, step.per_hour))
+    } else {
+      groups.push(Group { line_number: step.line_number, lead: step })
+    }
+  }
+
+  groups.filter(group => group.lead is not none or summed_minutes(group.holds) > 0)
+}
+
+fn Model.program_text(self, scale: Scale, is_timed: Bool, capacity: Int?) -> Text fails Fault {
+  one = scale.millionth * million
+  degrees = "°{scale.letter}"
+  var rows: List<List<Text>> = [["Segment", "{degrees}/h", degrees, "Hold", "Elapsed"]]
+  if is_timed { rows[0][1] = "Ramp" }
+
+  groups = @groups(scale)
+  var now = @whole_degree(@steps[0].from, scale), times = List<(Int, Int)>()
+  for index, Group { line_number, lead, holds } in groups {
+    if capacity is some(most) and index + 1 > most {
+      fail Fault { line_number, reasons: ["needs {groups.size} segments"] }
+    }
+
+    target = if lead is some(step) { @whole_degree(step.to, scale) } else { now }
+    distance = (target - now).abs()
+    is_cool = lead is some(step) and step.verb == "cool"
+    limit = (if is_cool { @cooling } else { @heating }) else panic("it's declared")
+    pace = if is_timed {
+      var minutes = if lead is some(step) {
+        summed_minutes([(step.length, step.per_hour)])
+      } else {
+        0
+      }
+
+      if distance * one * 60 > i128(limit) * minutes {
+        minutes = (distance * one * 60).ceil_div(limit)
+      }
+
+      times.push((minutes, 60))
+      minutes_text(minutes)
+    } else {
+      var rate = rounded(lead?.per_hour else limit, scale, 0)
+      if rate * one > limit { rate -= 1 }
+      if rate == 0 { fail Fault { line_number, reasons: ["--timed"] } }
+      times.push((distance, rate))
+      "{rate}"
+    }
+
+    hold = summed_minutes(holds)
+    times.push((hold, 60))
+    end = summed_minutes(times)
+    rows.push(["{index + 1}", pace, "{target}", minutes_text(hold), minutes_text(end)])
+    now = target
+  }
+
+  widths = List.filled_by(5, column => rows.map(row => row[column].char_count()).max() else 0)
+  rows.map(row => List.filled_by(5, at => row[at].pad_start(widths[at])).join("  ") + "\n").join("")
+}
+
+fn printed_program(source: Str, wanted: Controller) -> Text {
+  accepted = schedule.run(source)
+  program = Program.new(accepted.curve, wanted) catch misfit {
+    fail accepted.step_lines[misfit.step].rejection(misfit.message())
+  }
+
+  report.program_table(program)
+}
+
+type FewSegments = Int where 1 <= it <= 6
+
+fn expect_program_agreement(model: Model, capacity: FewSegments?) {
+  (scale, its_scale) = each((Scale.celsius, units.Scale.celsius), (:fahrenheit, :fahrenheit))
+  wanted = Controller { scale: its_scale, is_timed: each(false, true), capacity }
+  source = model.lines.join("\n")
+  table = model.program_text(scale, wanted.is_timed, capacity) catch fault {
+    expect printed_program(source, wanted) fails :at_line(number, line, message)
+      and number == fault.line_number
+      and line == model.lines[number - 1]
+      and message.contains(fault.reasons[0])
+    return
+  }
+
+  expect printed_program(source, wanted) == table
+}
+
+test "a valid schedule gives the model's program, or its first segment that won't do" (
+  opening: Opening,
+  moves: List<Move>,
+  capacity: FewSegments?,
+) {
+  model = without_bad_lines(opening.moves() + moves)
+  if not model.steps.is_empty() { expect_program_agreement(model, capacity) }
+}
+
+// These stay within six degrees of the top, so that many begin and end on the same whole degree.
+type SmallStep = toward(is_warm: Bool, Fraction, Pace, Fraction) | hold(seconds: i8)
+
+test "small steps give the model's program" (steps: List<SmallStep>, capacity: FewSegments?) {
+  var moves: List<Move> = [
+    :top(:written(:freezing, :half, :celsius), :plain),
+    :heating(:written(:heating, :half, :celsius, :hour), :plain),
+    :cooling(:written(:cooling, :carry, :celsius, :hour), :plain),
+    :start(:written(:freezing, :whole, :celsius), :plain),
+    :hold(0, :whole, :second),
+  ]
+  for step in steps {
+    moves.push(match step {
+      :toward(is_warm, part, pace, pace_part) => :toward(
+        :written(if is_warm { :freezing } else { :frost }, part, :celsius),
+        :plain,
+        :written(pace, pace_part, :celsius, :hour),
+        :plain,
+      )
+      :hold(seconds) => :hold(seconds, :whole, :second)
+    })
+  }
+
+  expect_program_agreement(without_bad_lines(moves), capacity)
+}
+
+type Tenths = Int where 1 <= it <= 2000
+
+// Each move is a target, a rate and a hold in seconds.
+fn written_in(scale: Scale, moves: [(Tenths, Tenths, u8)]) -> Text {
+  var text = "kiln top {reading_in(scale, 2000)}\n", now = 200
+  text += "kiln heating {rise_in(scale, 2000)}/h\nkiln cooling {rise_in(scale, 2000)}/h\n"
+  text += "start at {reading_in(scale, now)}\nhold for 0s\n"
+  for (target, rate, seconds) in moves {
+    verb = if target > now { "ramp" } else { "cool" }
+    text += "{verb} to {reading_in(scale, target)} at {rise_in(scale, rate)}/h\n"
+    text += "hold for {seconds}s\n"
+    now = target
+  }
+
+  text
+}
+
+// These take tenths of a degree Celsius.
+fn reading_in(scale: Scale, tenths: Int) -> Text {
+  if scale is :celsius { rise_in(scale, tenths) } else { "{short_text(tenths * 18 + 3200, 2)}F" }
+}
+
+fn rise_in(scale: Scale, tenths: Int) -> Text {
+  if scale is :celsius { "{short_text(tenths, 1)}C" } else { "{short_text(tenths * 18, 2)}F" }
+}
+
+test "it's the same program whichever scale the schedule is in" (
+  moves: List<(Tenths, Tenths, u8)>,
+  scale: units.Scale,
+  is_timed: Bool,
+) {
+  outcomes = Scale.all.map(written => {
+    curve = schedule.run(written_in(written, moves)).curve
+    program = Program.new(curve, Controller { scale, is_timed }) catch misfit {
+      return "{misfit.step}: {misfit.message()}"
+    }
+
+    report.program_table(program)
+  })
+
+  expect outcomes[0] == outcomes[1]
 }

@@ -32,3 +32,29 @@ grep -q '^long.kiln:210004: ' err
   }'
 } > deep.kiln
 "$PROGRAM" deep.kiln | grep -q 'hold for 100:00:00$'
+
+# A controller's program, in which the elapsed time keeps landing on half a minute.
+sed '$d' long.kiln | sed 's|70C/h|168C/h|; s|126F/h|168C/h|; s|86F|21C|' > ties.kiln
+"$PROGRAM" --controller C ties.kiln > out
+test "$(wc -l < out)" -eq 140001
+grep -q '^ *7  *168  21  0:00  *0:03$' out
+tail -n 1 out | grep -q '^ 140000  *168  20  0:00  *833:20$'
+"$PROGRAM" --controller C --timed ties.kiln | tail -n 1 | grep -q ' 0:01  20  0:00  2333:20$'
+
+code=0
+"$PROGRAM" --controller C --segments 139999 ties.kiln > out 2> err || code=$?
+test "$code" -eq 1
+test ! -s out
+grep -q '^ties.kiln:210003: the program needs 140000 segments' err
+
+# Each step has a rate of its own, so an exact total of their times is very long.
+{
+  printf 'kiln top 1300C\nkiln heating 200000C/h\nkiln cooling 200000C/h\n'
+  awk 'BEGIN { for (i = 1; i < 140000; i += 2) {
+    print "ramp to 21C at " i "C/h"; print "cool to 20C at " i + 1 "C/h"
+  } }'
+} > rates.kiln
+
+# That's 1 + 1/2 + ... + 1/140000 hours, and then 0.4 of it in one hold.
+"$PROGRAM" --controller C rates.kiln | tail -n 1 | grep -q ' 12:26$'
+sed 's/21C/20.4C/' rates.kiln | "$PROGRAM" --controller C - | tail -n 1 | grep -q ' 4:58  *4:58$'
