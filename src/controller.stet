@@ -2,6 +2,7 @@
 // A Program can only be made here, so its rounded numbers always suit its kiln.
 import ./firing { Curve, Kiln }
 import ./hours { Hours, Total }
+import ./rounding { are_segments_for, can_keep_up, is_segment_for, target_before, ticks_at }
 import ./show
 import ./units { Rate, Scale, Temperature }
 
@@ -22,12 +23,32 @@ pub type Program {
   pub readonly start: Int,
   pub readonly segments: List<Segment>,
 }
+  // Whatever the curve was, these numbers don't ask the kiln for more than it can do.
+  claim ticks_at(@start, @controller.scale) <= @kiln.top.ticks
+  claim every segment in @segments {
+    ticks_at(segment.target, @controller.scale) <= @kiln.top.ticks
+  }
+
+  claim every i, segment in @segments {
+    from = target_before(@start, @segments, i)
+    can_keep_up(@kiln, @controller.scale, from, segment.target, segment.pace)
+  }
+
+  // They can be run.
+  claim @start >= -460
+  claim every segment in @segments {
+    segment.target >= -460
+      and segment.hold >= 0
+      and (segment.pace is not :per_hour(rate) or rate > 0)
+  }
 
 // Why the controller can't take a program, and the step that begins the segment at fault.
 pub data Misfit { step: Size, reason: Reason }
 pub type Reason = too_many(needed: Size, Capacity) | too_slow(Rate, Scale)
 
 pub fn Misfit.message(self) -> Text {
+  claim never panics
+
   match @reason {
     :too_many(needed, capacity) =>
       "the program needs {needed} segments, but the controller only holds {capacity}"
@@ -37,8 +58,43 @@ pub fn Misfit.message(self) -> Text {
 }
 
 pub fn Program.new(curve: Curve, controller: Controller) -> Program fails Misfit {
+  proved require curve.kiln.heating.ticks_per_hour > 0
+  claim never panics
+
+  // It's this curve's program, for this kiln and this controller.
+  claim if succeeds {
+    result.kiln == curve.kiln
+      and result.controller == controller
+      and result.start == rounding.degree_at(curve, 0, controller.scale)
+      and are_segments_for(result.segments, curve.steps.size, curve, controller)
+      and every i, segment in result.segments { rounding.fits(segment, i, controller) }
+  }
+
+  // However the rounding goes, no number strays far from the potter's.
+  claim if succeeds {
+    every segment in result.segments { rounding.is_close(segment, curve, controller.scale) }
+  }
+
+  // It's only refused at the first segment that doesn't fit, and for its count before its rate.
+  claim if fails misfit { misfit.step < curve.steps.size }
+  claim if fails misfit {
+    any segments_of returned all {
+      are_segments_for(all, curve.steps.size, curve, controller) and any i, segment in all {
+        segment.step == misfit.step
+          and (every earlier in 0..i { rounding.fits(all[earlier], earlier, controller) })
+          and match misfit.reason {
+            :too_many(needed, _) => not rounding.has_room_at(i, controller) and needed == all.size
+            :too_slow(_, _) => rounding.has_room_at(i, controller) and segment.pace is :per_hour(0)
+          }
+      }
+    }
+  }
+
   segments = segments_of(curve, controller)
   for index, segment in segments {
+    invariant every earlier in 0..index { rounding.fits(segments[earlier], earlier, controller) }
+    invariant controller.capacity is not some(most) or index <= most
+
     if controller.capacity is some(capacity) and index == capacity {
       fail Misfit { step: segment.step, reason: :too_many(segments.size, capacity) }
     }
@@ -54,6 +110,9 @@ pub fn Program.new(curve: Curve, controller: Controller) -> Program fails Misfit
 
 // The minute when each segment's hold ends, if the controller runs these very numbers.
 pub fn Program.elapsed(self) -> List<i128> {
+  claim never panics
+  claim result.size == @segments.size and every minutes in result { minutes >= 0 }
+
   var total = Total.new(), now = @start, ends = List<i128>()
   for segment in @segments {
     total.add(match segment.pace {
@@ -70,6 +129,16 @@ pub fn Program.elapsed(self) -> List<i128> {
 }
 
 fn segments_of(curve: Curve, controller: Controller) -> List<Segment> {
+  proved require curve.kiln.heating.ticks_per_hour > 0
+  claim never panics
+  claim every i, segment in result {
+    from = target_before(rounding.degree_at(curve, 0, controller.scale), result, i)
+    from == rounding.degree_at(curve, segment.step, controller.scale)
+      and can_keep_up(curve.kiln, controller.scale, from, segment.target, segment.pace)
+  }
+
+  claim are_segments_for(result, curve.steps.size, curve, controller)
+
   var segments = List<Segment>(), step = next_move(curve, 0, controller.scale)
   opening_hold = minutes_for(curve, 0, step)
   if opening_hold > 0 {
@@ -77,6 +146,11 @@ fn segments_of(curve: Curve, controller: Controller) -> List<Segment> {
   }
 
   while step < curve.steps.size {
+    invariant step <= curve.steps.size
+    invariant step == curve.steps.size
+      or not rounding.stays(curve, step, step + 1, controller.scale)
+    invariant are_segments_for(segments, step, curve, controller)
+
     end = next_move(curve, step + 1, controller.scale)
     segments.push(segment_at(curve, step, minutes_for(curve, step + 1, end), controller))
     step = end
@@ -86,6 +160,19 @@ fn segments_of(curve: Curve, controller: Controller) -> List<Segment> {
 }
 
 fn segment_at(curve: Curve, step: Size, hold: Int, controller: Controller) -> Segment {
+  proved require step < curve.steps.size and curve.kiln.heating.ticks_per_hour > 0
+  claim never panics
+
+  spec from = rounding.degree_at(curve, step, controller.scale)
+  spec to = rounding.degree_at(curve, step + 1, controller.scale)
+  claim result.step == step and result.target == to and result.hold == hold
+  claim can_keep_up(curve.kiln, controller.scale, from, to, result.pace)
+  claim if from == to {
+    rounding.is_opening_pace(result.pace, curve.kiln, controller)
+  } else {
+    rounding.is_pace_for(result.pace, curve, step, controller)
+  }
+
   scale = controller.scale
   target = degree_at(curve, step + 1, scale)
   rise = target - degree_at(curve, step, scale)
@@ -103,17 +190,26 @@ fn segment_at(curve: Curve, step: Size, hold: Int, controller: Controller) -> Se
 
 // The first step from this one on that changes the whole degree, or else the number of steps.
 fn next_move(curve: Curve, from: Size, scale: Scale) -> Size {
+  proved require from <= curve.steps.size
+  claim from <= result <= curve.steps.size and rounding.stays(curve, from, result, scale)
+  claim result == curve.steps.size
+    or rounding.degree_at(curve, result, scale) != rounding.degree_at(curve, result + 1, scale)
+
   var step = from
   while step < curve.steps.size and not moves(curve, step, scale) { step += 1 }
   step
 }
 
 fn moves(curve: Curve, step: Size, scale: Scale) -> Bool {
+  proved require step < curve.steps.size
+
   degree_at(curve, step, scale) != degree_at(curve, step + 1, scale)
 }
 
 // The rate of the segment that begins at this step, before it's rounded.
 fn written_rate(curve: Curve, step: Size, scale: Scale) -> Rate {
+  proved require step < curve.steps.size
+
   match curve.steps[step] {
     :ramp(_, rate) | :cool(_, rate) if moves(curve, step, scale) => rate
     :ramp(_, _) | :cool(_, _) | :hold(_) => curve.kiln.heating  // It's a segment of opening holds.
@@ -122,12 +218,31 @@ fn written_rate(curve: Curve, step: Size, scale: Scale) -> Rate {
 
 // How long the steps in `from..to` take. The curve's own times won't do, as they're rounded up.
 fn minutes_for(curve: Curve, from: Size, to: Size) -> Int {
+  proved require from <= to <= curve.steps.size
+  claim never panics
+  claim rounding.is_nearest_minute(result, curve, from, to)
+
   var total = Total.new()
-  for step in from..to { total.add(exact_time(curve, step)) }
+  for step in from..to {
+    invariant total.terms.size == step - from
+    invariant rounding.microseconds_for(curve, from, step) * 1_000_000_000
+        - (step - from) * 1_000_000_000
+      <= hours.femtoseconds_in(total.terms)
+      <= rounding.microseconds_for(curve, from, step) * 1_000_000_000
+
+    total.add(exact_time(curve, step))
+  }
+
   Int(total.nearest_minute())
 }
 
 fn exact_time(curve: Curve, step: Size) -> Hours {
+  proved require step < curve.steps.size
+  spec taken = rounding.microseconds_for(curve, step, step + 1)
+  claim (taken - 1) * 1_000_000_000
+    <= result.numerator * 3_600_000_000_000_000_000 / result.denominator
+    <= taken * 1_000_000_000
+
   rise = curve.points[step + 1].temperature.ticks - curve.points[step].temperature.ticks
   match curve.steps[step] {
     :ramp(_, rate) | :cool(_, rate) => Hours {
@@ -139,6 +254,9 @@ fn exact_time(curve: Curve, step: Size) -> Hours {
 }
 
 fn degree_at(curve: Curve, point: Size, scale: Scale) -> Int {
+  proved require point < curve.points.size
+  claim result == rounding.degree_at(curve, point, scale)
+
   whole_degree(curve.points[point].temperature, curve.kiln.top, scale)
 }
 
@@ -153,6 +271,10 @@ fn whole_rate(rate: Rate, limit: Rate, scale: Scale) -> Int {
 }
 
 fn fewest_minutes(degrees: Int, limit: Rate, scale: Scale) -> Int {
+  // The answer fits, as the step is on a curve, and rounding moves each end by less than a degree.
+  proved require limit.ticks_per_hour > 0
+    and 0 <= degrees * scale.ticks_per_degree * 60 <= limit.ticks_per_hour * 200_000_000_000
+
   ticks = i128(degrees) * scale.ticks_per_degree
   Int((ticks * 60).div_round(limit.ticks_per_hour, :ceiling) else never)
 }

@@ -19,6 +19,7 @@ pub type Curve {
 
   // The curve is the one that its steps describe.
   claim every i in 0..@steps.size { leads_to(@points[i], @steps[i], @points[i + 1]) }
+  claim every i in 0..@steps.size { is_allowed(@kiln, @points[i].temperature, @steps[i]) }
 
   // Whatever the steps say, the kiln isn't asked for more than it can do.
   claim every point in @points { point.temperature.ticks <= @kiln.top.ticks }

@@ -10,7 +10,7 @@ const femtoseconds_per_minute = 60_000_000_000_000_000
 pub data Hours { numerator: Int, denominator: Int } where numerator >= 0, denominator > 0
 
 pub type Total {
-  terms: List<Hours> = [],
+  pub readonly terms: List<Hours> = [],
   whole_hours: i128 = 0,
 
   // What the terms have beyond their whole hours. Each was rounded down by less than one.
@@ -19,10 +19,27 @@ pub type Total {
   // The same without rounding, for as many of the terms as it has been needed.
   exact: Exact = Exact {},
 }
+  claim @whole_hours * 3_600_000_000_000_000_000 + @femtoseconds == femtoseconds_in(@terms)
+  claim 0 <= @whole_hours <= @terms.size * Int.max_value()
+  claim 0 <= @femtoseconds <= @terms.size * 3_600_000_000_000_000_000
+  claim @exact.term_count <= @terms.size
+
+// With each term rounded down.
+pub spec fn femtoseconds_in(terms: [Hours]) -> Int {
+  terms.sum(term => term.numerator * 3_600_000_000_000_000_000 / term.denominator)
+}
+
+// It's the nearest minute to their sum, give or take a femtosecond for each term.
+pub spec fn is_nearest_minute(minutes: Int, terms: [Hours]) -> Bool {
+  error = minutes * 60_000_000_000_000_000 - femtoseconds_in(terms)
+  minutes >= 0 and -30_000_000_000_000_000 < error <= 30_000_000_000_000_000 + terms.size
+}
 
 pub fn Total.new() -> Total { Total {} }
 
 pub fn Total.add(edit self, term: Hours) {
+  claim @terms == old @terms + [term]
+
   rest = i128(term.numerator % term.denominator)
   @whole_hours += term.numerator / term.denominator
   @femtoseconds += rest * 60 * femtoseconds_per_minute / term.denominator
@@ -31,6 +48,9 @@ pub fn Total.add(edit self, term: Hours) {
 
 // A half goes upward.
 pub fn Total.nearest_minute(edit self) -> i128 {
+  claim never panics
+  claim @terms == old @terms and is_nearest_minute(result, @terms)
+
   low = minutes_in(@femtoseconds)
   high = minutes_in(@femtoseconds + @terms.size)
   if low == high { return @whole_hours * 60 + low }

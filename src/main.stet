@@ -26,6 +26,9 @@ Options is cli.Cli {
 type ScaleLetter = Text where literal.scale_named(it) is not none, "has to be C or F"
 
 fn Options.controller(self) -> Controller? {
+  claim (result is none) == (@scale is none)
+  claim if result is some(it) { it.is_timed == @timed and it.capacity == @segments }
+
   scale = literal.scale_named(try @scale) else never
   Controller { scale, is_timed: @timed, capacity: @segments }
 }
@@ -35,17 +38,27 @@ fn main() -> u8 {
   claim before io.write_stdout(_) { schedule.run returned _ }
   claim never uses Stdout except [io.write_stdout, cli.read, cli.report]
 
-  // The schedule is all that was read, and what's printed is its curve's table, once.
+  // The schedule is all that was read, and a program is made from its curve, as the options ask.
   claim before schedule.run(source) {
     any io.Reader.read_all returned input { source == input }
   }
 
-  claim before io.write_stdout(text) {
-    not io.write_stdout called
-      and any schedule.run(_) returned accepted { text == report.curve_table(accepted.curve).bytes }
+  claim before Program.new(curve, wanted) {
+    Options.controller returned some(wanted)
+      and any schedule.run(_) returned accepted { curve == accepted.curve }
   }
 
-  // Input that has been read is always run, and only a curve or the help ends in success.
+  // What's printed, once, is that program's table, or the curve's if there's no controller.
+  claim before io.write_stdout(text) {
+    not io.write_stdout called
+      and if Options.controller returned none {
+        any schedule.run(_) returned accepted { text == report.curve_table(accepted.curve).bytes }
+      } else {
+        any Program.new returned program { text == report.program_table(program).bytes }
+      }
+  }
+
+  // Input that has been read is always run, and only a table or the help ends in success.
   claim after io.Reader.read_all returned _ { schedule.run called }
   claim if result == 0 { io.write_stdout returned _ or cli.report returned 0 }
 
@@ -56,9 +69,25 @@ fn main() -> u8 {
     }
   }
 
+  // So is a program that the controller can't take, at the line of the step that's at fault.
+  claim after Program.new(_, _) failed _ {
+    any report.rejection_message(_, _) returned message { io.print_error(message) called }
+  }
+
+  claim before report.rejection_message(_, given) {
+    schedule.run failed _
+      or any Program.new(_, _) failed misfit {
+        any schedule.run(_) returned accepted {
+          accepted.step_lines.get(misfit.step) is some(line)
+            and given is :at_line(number, _, _)
+            and number == line.number
+        }
+      }
+  }
+
   // The exit code says whether the schedule was rejected, and whether its table was written.
-  claim if schedule.run failed _ { result == 1 }
-  claim after schedule.run(_) returned _ { io.write_stdout called }
+  claim if schedule.run failed _ or Program.new failed _ { result == 1 }
+  claim after schedule.run(_) returned _ { io.write_stdout called or Program.new failed _ }
   claim if io.write_stdout returned _ { result == 0 }
   claim if io.write_stdout failed _ { result == 3 }
 

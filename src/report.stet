@@ -45,6 +45,24 @@ fn describe(step: Step) -> Text {
 }
 
 pub fn program_table(program: Program) -> Text {
+  claim never panics
+
+  // Below the heading there's one row for each segment, in order, with that segment's numbers.
+  claim any unicode.format_table returned table { result == table }
+  claim before unicode.format_table(rows, _) {
+    rows.size == program.segments.size + 1 and every i, segment in program.segments {
+      cells = rows[i + 1]
+      cells.size == 5
+        and cells[0].bytes == signed_decimal(i + 1)
+        and match segment.pace {
+          :per_hour(rate) => cells[1].bytes == signed_decimal(rate)
+          :minutes(minutes) => cells[1] == show.hours_and_minutes(minutes)
+        }
+        and cells[2].bytes == signed_decimal(segment.target)
+        and cells[3] == show.hours_and_minutes(segment.hold)
+    }
+  }
+
   degrees = "°{program.controller.scale.letter}"
   pace_heading = if program.controller.is_timed { Text("Ramp") } else { "{degrees}/h" }
   var rows: List<List<Text>> = [["Segment", pace_heading, degrees, "Hold", "Elapsed"]]

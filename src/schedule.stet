@@ -1,6 +1,6 @@
 // Runs a schedule from top to bottom, and returns its curve or its first mistake.
 import ./expression
-import ./firing { Curve, Kiln, Refusal }
+import ./firing { Curve, Kiln, Refusal, Step }
 import ./meaning { are_names_of, is_curve_of, is_valid, listed }
 import ./statement { Statement }
 import ./units { Rate, Temperature }
@@ -16,6 +16,7 @@ pub data Line { number: Int, text: [u8] }
 // An accepted schedule's curve, and the line that each of its steps was written on.
 pub type Schedule { pub readonly curve: Curve, pub readonly step_lines: List<Line> }
   claim @step_lines.size == @curve.steps.size
+  claim @curve.kiln.heating.ticks_per_hour > 0
 
 pub fn Line.rejection(self, message: Str) -> Rejection {
   :at_line(@number, @text.utf8_lossy(), message)
@@ -41,6 +42,9 @@ pub fn run(source: [u8]) -> Schedule fails Rejection {
   }
 
   claim if succeeds { is_curve_of(result.curve, statements_read()) }
+
+  // Each step's line is the one that it was read from, and they're in order.
+  claim if succeeds { are_lines_of(result.step_lines, result.curve.steps, lines) }
 
   // Reading stops at the first line that's at fault, so nothing above a rejected line is.
   claim before read_line(_, _) { read_line never failed and is_valid(statements_read()) }
@@ -70,6 +74,8 @@ pub fn run(source: [u8]) -> Schedule fails Rejection {
     invariant read_line never failed
     invariant is_valid(statements_read())
     invariant interpreter.has_applied(statements_read())
+    invariant step_lines.size == interpreter.step_count()
+    invariant are_lines_of(step_lines, meaning.steps(statements_read()), lines)
 
     number += 1
     line = Line { number, text: raw.trim() }
@@ -98,6 +104,17 @@ spec fn statements_read() -> [Statement] {
   read_line.calls.filter_map(call => call.result else none)
 }
 
+spec fn are_lines_of(step_lines: [Line], steps: [Step], lines: [[u8]]) -> Bool {
+  step_lines.size == steps.size and every i, line in step_lines {
+    (if i == 0 { 0 } else { step_lines[i - 1].number }) < line.number
+      and lines.get(line.number - 1) is some(raw)
+      and line.text == raw.trim()
+      and read_line.calls.get(line.number - 1) is some(call)
+      and call.result is some(some(:step(step)))
+      and step == steps[i]
+  }
+}
+
 fn read_line(line: [u8], names: expression.Names) -> Statement? {
   text = line.utf8() else fail Mistake { message: "this line isn't UTF-8; save the file as UTF-8" }
   statement.read(text, names)
@@ -113,6 +130,8 @@ type Interpreter {
   // twice, so no step is ever checked against a limit that later changes.
   curve: Curve? = none,
 }
+  claim @heating is not some(rate) or rate.ticks_per_hour > 0
+  claim @curve is not some(curve) or curve.kiln.heating.ticks_per_hour > 0
 
 spec fn Interpreter.has_applied(self, statements: [Statement]) -> Bool {
   are_names_of(@names, statements)
@@ -137,6 +156,10 @@ fn Interpreter.run_line(edit self, line: [u8]) {
 }
 
 fn Interpreter.apply(edit self, next: Statement) {
+  claim if succeeds {
+    @step_count() == (old self).step_count() + if next is :step(_) { 1 } else { 0 }
+  }
+
   claim every earlier: [Statement] {
     if (old self).has_applied(earlier) {
       if meaning.may_follow(earlier, next) {

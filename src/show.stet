@@ -95,6 +95,7 @@ pub fn clock(time: Time) -> Text {
 // As in "0:05" or "112:30".
 pub fn hours_and_minutes(minutes: i128) -> Text {
   require minutes >= 0
+  claim result.bytes == signed_decimal(minutes / 60) + [':'] + zero_padded(minutes % 60, 2)
 
   "{minutes / 60}:{Int(minutes % 60).zero_pad(2)}"
 }
