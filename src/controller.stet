@@ -2,7 +2,7 @@
 // A Program can only be made here, so its rounded numbers always suit its kiln.
 import ./firing { Curve, Kiln }
 import ./hours { Hours, Total }
-import ./rounding { are_segments_for, can_keep_up, is_segment_for, target_before, ticks_at }
+import ./rounding { are_segments_for, can_keep_up, target_before, ticks_at }
 import ./show
 import ./units { Rate, Scale, Temperature }
 
@@ -146,7 +146,6 @@ fn segments_of(curve: Curve, controller: Controller) -> List<Segment> {
   }
 
   while step < curve.steps.size {
-    invariant step <= curve.steps.size
     invariant step == curve.steps.size
       or not rounding.stays(curve, step, step + 1, controller.scale)
     invariant are_segments_for(segments, step, curve, controller)
