@@ -2,6 +2,7 @@
 
 A small language for kiln firing schedules. `kiln FILE` checks a schedule against the kiln's limits,
 and prints its curve as elapsed times and temperatures. Celsius and Fahrenheit can be mixed freely.
+With `--controller`, it prints the program to key into a kiln's controller instead.
 
     stet build -o tmp/kiln
     tmp/kiln examples/glaze.kiln    # or - for standard input
@@ -40,8 +41,32 @@ A schedule with a mistake prints no curve. With one more line, that one gives:
     glaze.kiln:16: can't cool from 760°C (1400°F) to a hotter target, 800°C (1472°F); use `ramp` to go up
       16 | cool to 800C at 100C/h
 
-The exit code is 0 for a curve, 1 for a rejected schedule, 2 for a bad command line or a file that
-can't be read, and 3 if the curve couldn't be written.
+The exit code is 0 for a curve or a program, 1 for a rejected schedule, 2 for a bad command line or a
+file that can't be read, and 3 if the output couldn't be written.
+
+## A program for a controller
+
+A controller takes numbered segments, in whole degrees of one scale and whole minutes.
+`tmp/kiln --controller F examples/glaze.kiln` prints them:
+
+    Segment  °F/h    °F  Hold  Elapsed
+          1   108   220  0:30     1:54
+          2   350  2052  0:00     7:09
+          3   108  2232  0:10     8:59
+          4   270  1400  0:00    12:03
+
+| Option | Meaning |
+|-|-|
+| `--controller SCALE` | The controller's scale, `C` or `F`. The other two options need this one. |
+| `--timed` | Gives the time to reach each target, in place of a rate. |
+| `--segments N` | Rejects a program that has more than N segments, and says how many it needs. |
+
+Each ramp or cool begins a segment, and the holds that follow it are added together. One that stays
+on the same whole degree counts as a hold, and holds that open the firing make a segment of their
+own. Numbers go to the nearest degree or minute, unless that would break a limit: a top of `2350F` is
+1287 in Celsius, and not 1288. A rate that comes to 0 is rejected, but can be run with `--timed`.
+`Elapsed` is when each hold ends, if the kiln begins at the schedule's start. NOTES.md has the rules
+in full.
 
 ## The language
 
@@ -106,13 +131,25 @@ for, but not that it asks for the right ones. For every input:
   is an error. A temperature plus or minus a difference is a temperature, as is a difference plus a
   temperature. Two differences, rates or times give another of their kind. Those sums are exact, and
   only fail below absolute zero or if they're too large. Every other sum is an error.
-- **What's printed is that curve.** No curve is printed until the whole input has been accepted, and
-  then its table is written once. That has a row for the start and for each step's end, in order,
-  with the time to the nearest second and the temperature to the nearest tenth in both scales. The
-  exit code is then 0, or 3 if the write failed. A rejection prints a message, and exits with 1.
-  Nothing exits with 0 but a curve that was written, or the help.
-- **No schedule causes a panic** while it's run, or while its table or its message is made. That
-  doesn't cover running out of memory.
+- **A program is safe too.** From its whole-degree start, it never goes above the top, or heats or
+  cools faster than the kiln can. That's for the very numbers that are printed, rates or times.
+- **A program is that curve, in order.** Each step that reaches another whole degree begins a
+  segment, and every other step is in a hold. Targets and rates are the nearest whole numbers that
+  keep inside the limits, and are within a degree, or a degree per hour, of those written. A hold is
+  its steps' total time to the nearest minute, give or take a microsecond for each step. So is a time
+  with `--timed`, unless the limit needs it longer, and then it's no longer than that needs. Opening
+  holds are only left out if they come to no minutes, to the same precision.
+- **A program is refused** only at the first segment that has a rate of 0 or that the controller has
+  no room for, and for the room if it's both. The rejection has the number of the line that begins
+  that segment. No program that has such a segment is printed.
+- **What's printed is that curve, or its program.** Nothing is printed until the whole input has been
+  accepted, and then one table is written once. A curve's has a row for the start and for each
+  step's end, in order, with the time to the nearest second and the temperature to the nearest tenth
+  in both scales. A program's has a row for each segment, in order, with its number, its rate or
+  time, its target and its hold. The exit code is then 0, or 3 if the write failed. A rejection
+  prints a message, and exits with 1. Nothing exits with 0 but a table that was written, or the help.
+- **No schedule causes a panic** while it's run, or while its program, its table or its message is
+  made. That doesn't cover running out of memory.
 
 Only tested:
 
@@ -120,12 +157,17 @@ Only tested:
   looking its names up, and which values are added or subtracted, in which order. So it's only
   tested that `F` is read as Fahrenheit and `delta` as a difference, and that a well-written line
   can be read, and isn't taken for a blank or for something else.
-- The words in the table's last column, with their rates and hold times, and lining the columns up.
+- The words in a curve's last column, with their rates and hold times, and lining the columns up.
+- A program's headings and its `Elapsed` column, and which way a time goes when it's within those
+  microseconds of half a minute.
+- That a whole schedule gives the same program when it's written in the other scale. Each value in
+  it is proved to convert alike.
 - A rejection's message: the reason that it gives, and how it shows the line and its number.
 - The command line, and opening the file that it names.
 
 Generated schedules are compared with a plain model, from the text to the exact table, or to the
 rejected line and its reason. They vary the kiln, the order of its limits, the start, the names and
 the scales, and have values at a tie in the rounding and a millionth of a degree from a limit.
-Every Unicode character is tried in a comment, and between two words. Scripts run the built program
-on 140,000 steps, and on parentheses that are 360,000 deep.
+Their programs are compared with the model too, in both scales, with rates and with times. Every
+Unicode character is tried in a comment, and between two words. Scripts run the built program on
+140,000 steps, for a curve and for a program, and on parentheses that are 360,000 deep.
