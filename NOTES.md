@@ -1,11 +1,7 @@
 # Notes
 
 ## Open questions about the spec
-- **Should a controller's program say where it starts?** The table has no place for that, so the
-  program takes it that the kiln is at the schedule's start. With `--timed`, a kiln that's colder
-  than that is asked to climb further in the same time, which may be faster than its limit.
-- **Does "each rate within a degree per hour" cover `--timed`?** It's taken to be about the rates
-  that are printed. Whole minutes can't keep to it: one degree at 160°C/h takes 0:01, or 60°C/h.
+None.
 
 ## Rules that must always hold
 1. A curve never goes above my kiln's top temperature, and never heats or cools faster than my kiln
@@ -19,17 +15,24 @@
 5. A temperature is never taken for a difference. Subtracting two temperatures gives a difference,
    and adding them is an error.
 6. The curve is the one that I wrote: each step in order, ending at its target, after the time that
-   its rate or its hold calls for.
+   its rate or its hold calls for. A step that I give a time ends at its target after exactly that
+   time, whichever scale I write it in.
 7. Keyed in as printed, a program never goes above my kiln's top, and never heats or cools faster
    than my kiln can.
 8. The program is the firing that I wrote, in order: each target is within a degree of mine, each
-   rate within a degree per hour, and no hold is lost beyond the rounding to a minute.
+   printed rate within a degree per hour, and no hold is lost beyond the rounding to a minute.
 9. It's the same program whichever scale I wrote the schedule in.
+10. A schedule that was accepted before steps could be given a time still gives what it gave then.
 
 ## Other rules
 - All three limits are required, so that a forgotten line can't turn a check off.
 - A ramp toward a colder target is rejected, as cooling toward a hotter one is.
-- Cooling has to be given a rate, as a ramp does.
+- A ramp or a cool has either a rate, after `at`, or a time, after `in`. One with both is rejected,
+  and the message for one with neither offers both.
+- The time after `in` has to be above zero, even if the step goes nowhere.
+- The rate of a step that's given a time is its distance divided by that time. It has to keep to the
+  kiln's limit exactly, and is only rounded to be printed. The curve's table gives the time as it
+  does a hold's, to the nearest second, and then the rate.
 - The curve's table goes to the nearest tenth, even past a limit. So a ramp to a top of `2350F` shows
   as 1287.8°C, though `1287.8C` would be rejected, and `0.05C/h` shows as 0.1°C/h.
 - A point is always a decimal point, so `1.000C` is one degree.
@@ -38,12 +41,13 @@
 - A byte-order mark that begins a later line is rejected by name.
 - A comment may have marks that change the direction of text.
 - Only the first mistake in a schedule is reported, on standard error.
-- A ramp or a cool to the present temperature, and a hold of zero, are allowed and take no time. Such
-  a step's rate still has to keep to the limit.
+- A ramp or a cool to the present temperature is allowed. Given a rate, it takes no time, and the
+  rate still has to keep to the limit. Given a time, it stays there for that long, at a rate of 0.
+- A hold of zero is allowed.
 - The start can't be above the top temperature. Cooling may go below the start.
 - A temperature below absolute zero is an error, even partway through a sum or in an unused name.
 - A name is an ASCII letter followed by letters, digits or `_`, and its case matters. It can be given
-  only once, and can't be `to`, `at`, `for` or `delta`.
+  only once, and can't be `to`, `at`, `for` or `delta`. It can be `in`.
 - Keywords and units of time are in lower case. `C` and `F` may be in either, with or without `°`.
 - A number with more than six decimal places is rejected, and never rounded. So is a value that's too
   large to hold exactly: about a trillion degrees, or 292,000 years for a time or a whole firing.
@@ -61,6 +65,11 @@
 ### A controller's program
 - `--controller` takes `C` or `F`, in either case. A bad scale or count, or `--timed` or `--segments`
   without `--controller`, exits with 2. A count is a whole number from 1 that fits in 64 bits.
+- A program takes it that the kiln is at the schedule's start, and its table doesn't show that.
+- "Within a degree per hour" is about the rates that are printed. With `--timed` there are none, and
+  one degree at 160°C/h takes 0:01, which is 60°C/h.
+- A step that's given a time is treated as any other ramp or cool that has its rate and takes that
+  time. So without `--timed`, its rate is rounded, and the controller may take more or less time.
 - "Nearest" sends a half upward, so -0.5 goes to 0. Times are added exactly, and rounded once.
 - The start and each target go to the nearest whole degree, or the next one inside if that passes the
   top or absolute zero. If none is inside both, they keep to the top.
