@@ -52,8 +52,9 @@ pub fn Misfit.message(self) -> Text {
   match @reason {
     :too_many(needed, capacity) =>
       "the program needs {needed} segments, but the controller only holds {capacity}"
-    :too_slow(rate, scale) => "this segment's rate of {show.rate(rate)} comes to 0 in whole "
-      + "°{scale.letter}/h; if the controller takes a time for each ramp, use `--timed`"
+    :too_slow(rate, scale) =>
+      "this segment's rate of {show.rate(rate.slope())} comes to 0 in whole "
+        + "°{scale.letter}/h; if the controller takes a time for each ramp, use `--timed`"
   }
 }
 
@@ -248,7 +249,7 @@ fn exact_time(curve: Curve, step: Size) -> Hours {
       numerator: rise.abs(),
       denominator: rate.ticks_per_hour,
     }
-    :hold(time) => Hours { numerator: time.microseconds, denominator: firing.microseconds_per_hour }
+    :hold(time) => Hours { numerator: time.microseconds, denominator: units.microseconds_per_hour }
   }
 }
 

@@ -1,8 +1,6 @@
 // Turns steps into a timed curve. A Curve can only be made here, so it always suits its kiln.
 import ./show
-import ./units { Rate, Temperature, Time }
-
-pub const microseconds_per_hour = 3_600_000_000
+import ./units { Rate, Temperature, Time, microseconds_per_hour }
 
 pub data Kiln { top: Temperature, heating: Rate, cooling: Rate }
 pub type Step = ramp(target: Temperature, Rate) | hold(Time) | cool(target: Temperature, Rate)
@@ -79,11 +77,11 @@ pub fn Refusal.message(self) -> Text {
       "{shown} is above the kiln's top temperature of {limit}"
     }
     :heats_too_fast(asked, fastest) => {
-      (shown, limit) = show.rates(asked, fastest)
+      (shown, limit) = show.rates(asked.slope(), fastest.slope())
       "{shown} is faster than the kiln's heating limit of {limit}"
     }
     :cools_too_fast(asked, fastest) => {
-      (shown, limit) = show.rates(asked, fastest)
+      (shown, limit) = show.rates(asked.slope(), fastest.slope())
       "{shown} is faster than the kiln's cooling limit of {limit}"
     }
     :ramps_down(target, now) => {

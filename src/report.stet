@@ -38,9 +38,9 @@ fn row(point: Point, description: Str) -> List<Text> {
 
 fn describe(step: Step) -> Text {
   match step {
-    :ramp(_, rate) => "ramp at {show.rate(rate)}"
+    :ramp(_, rate) => "ramp at {show.rate(rate.slope())}"
     :hold(time) => "hold for {show.clock(time)}"
-    :cool(_, rate) => "cool at {show.rate(rate)}"
+    :cool(_, rate) => "cool at {show.rate(rate.slope())}"
   }
 }
 

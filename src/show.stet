@@ -1,8 +1,10 @@
 // Writes quantities for people. Apart from a controller's program, degrees are only rounded here.
-import ./units { Rate, Scale, Temperature, Time }
+import ./units { Scale, Slope, Temperature, Time }
 
-// With seven places, even one tick shows.
-type Places = Int where 1 <= it <= 7
+// A slope can be as little as 1.2 × 10^-26 °C/h from a rate, so this many places tell them apart.
+const most_places = 26
+
+type Places = Int where 1 <= it <= most_places
 
 // The whole number that's nearest to n / d, with ties going away from zero.
 spec fn nearest(n: Int, d: Int) -> Int {
@@ -19,12 +21,18 @@ spec fn written_tenths(tenths: Int) -> [u8] {
     + zero_padded(size % 10, 1)
 }
 
-// Returns a number of degrees, with exactly this many decimal places.
-fn degrees(ticks: Int, scale: Scale, places: Places) -> Text {
-  one = 10.pow(places)
-  rounded = (i128(ticks) * one).div_round(scale.ticks_per_degree, :half_up) else never
-  sign = if rounded < 0 { "-" } else { "" }
-  "{sign}{rounded.abs() / one}.{Int(rounded.abs() % one).zero_pad(places)}"
+// Returns `ticks / divisor` as a number of degrees, with exactly this many decimal places.
+fn degrees(ticks: i128, divisor: Int, scale: Scale, places: Places) -> Text {
+  require divisor > 0
+
+  // The whole degrees are kept apart, since even an i128 can't hold them with all of the places.
+  one = i128(10.pow(places / 2)) * 10.pow(places - places / 2)
+  degree = i128(divisor) * scale.ticks_per_degree
+  rounded = one.mul_div(ticks.abs() % degree, degree, :half_up) else never
+  (carry, fraction) = if rounded == one { (1, i128(0)) } else { (0, rounded) }
+  whole = ticks.abs() / degree + carry
+  sign = if ticks < 0 and (whole > 0 or fraction > 0) { "-" } else { "" }
+  "{sign}{whole}.{fraction.text().pad_start(places, '0')}"
 }
 
 // What a thermometer would read, as in "68.0".
@@ -36,16 +44,19 @@ pub fn reading(temperature: Temperature, scale: Scale) -> Text {
     :fahrenheit => nearest(above_freezing + 32 * 5_000_000, 500_000)
   })
 
-  degrees(temperature.ticks - scale.zero, scale, 1)
+  degrees(temperature.ticks - scale.zero, 1, scale, 1)
 }
 
 // A quantity that has degrees in it.
-type Amount = temperature(Temperature) | rate(Rate)
+type Amount = temperature(Temperature) | rate(Slope)
 
 fn Amount.in_scale(self, scale: Scale, places: Places) -> Text {
   text = match self {
-    :temperature(it) => "{degrees(it.ticks - scale.zero, scale, places)}°{scale.letter}"
-    :rate(it) => "{degrees(it.ticks_per_hour, scale, places)}°{scale.letter}/h"
+    :temperature(it) => "{degrees(it.ticks - scale.zero, 1, scale, places)}°{scale.letter}"
+    :rate(it) => {
+      ticks = i128(it.ticks) * units.microseconds_per_hour
+      "{degrees(ticks, it.microseconds, scale, places)}°{scale.letter}/h"
+    }
   }
 
   text.without_trailing_zeros()
@@ -55,15 +66,20 @@ fn Amount.in_both_scales(self, places: Places) -> Text {
   "{@in_scale(:celsius, places)} ({@in_scale(:fahrenheit, places)})"
 }
 
-// Uses as many decimal places as it takes for the two to look different, so that a message never
-// says that 1300°C is above 1300°C.
-fn told_apart(a: Amount, b: Amount) -> (Text, Text) {
+// As many decimal places as it takes for the two to look different, so that a message never says
+// that 1300°C is above 1300°C.
+fn places_between(a: Amount, b: Amount) -> Places {
   var places: Places = 1
-  while places < 7
+  while places < most_places
       and Scale.all.any(scale => a.in_scale(scale, places) == b.in_scale(scale, places)) {
     places += 1
   }
 
+  places
+}
+
+fn told_apart(a: Amount, b: Amount) -> (Text, Text) {
+  places = places_between(a, b)
   (a.in_both_scales(places), b.in_both_scales(places))
 }
 
@@ -71,10 +87,14 @@ pub fn temperatures(a: Temperature, b: Temperature) -> (Text, Text) {
   told_apart(:temperature(a), :temperature(b))
 }
 
-pub fn rates(a: Rate, b: Rate) -> (Text, Text) { told_apart(:rate(a), :rate(b)) }
+pub fn rates(a: Slope, b: Slope) -> (Text, Text) { told_apart(:rate(a), :rate(b)) }
 
-// As in "100°C/h (180°F/h)". However slow a rate is, it doesn't look like zero.
-pub fn rate(rate: Rate) -> Text { rates(rate, Rate { ticks_per_hour: 0 }).0 }
+// As in "100°C/h (180°F/h)". However slow a rate is, it only looks like zero if it is.
+pub fn rate(slope: Slope) -> Text {
+  level = Slope { ..slope, ticks: 0 }
+  places = if slope == level { 1 } else { places_between(:rate(slope), :rate(level)) }
+  Amount.rate(slope).in_both_scales(places)
+}
 
 // Hours, minutes and seconds, to the nearest second, as in "26:05:00".
 pub fn clock(time: Time) -> Text {

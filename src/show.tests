@@ -20,8 +20,40 @@ test "temperatures that are one tick apart look different" (ticks: Size) {
 }
 
 test "a rate is shown for each hour" {
-  expect rate(units.rate(2, :celsius, :minute)) == "120°C/h (216°F/h)"
-  expect rate(units.rate(0.01, :celsius, :hour)) == "0.01°C/h (0.02°F/h)"
+  expect rate(units.rate(2, :celsius, :minute).slope()) == "120°C/h (216°F/h)"
+  expect rate(units.rate(0.01, :celsius, :hour).slope()) == "0.01°C/h (0.02°F/h)"
+}
+
+fn slope(celsius: units.Number, hours: units.Number) -> Slope {
+  Slope {
+    ticks: units.difference(celsius, :celsius).ticks,
+    microseconds: units.time(hours, :hour).microseconds,
+  }
+}
+
+test "a slope is rounded once, in each scale" {
+  expect rate(slope(580, 6)) == "96.7°C/h (174°F/h)"
+  expect rate(slope(299.85, 3)) == "100°C/h (179.9°F/h)"
+  expect rate(slope(299.849999, 3)) == "99.9°C/h (179.9°F/h)"
+  expect rate(slope(0, 3)) == "0°C/h (0°F/h)"
+}
+
+test "the gentlest slope and the steepest are shown" {
+  most = Int.max_value()
+  expect rate(Slope { ticks: 1, microseconds: most })
+    == "0.00000000000000004°C/h (0.00000000000000008°F/h)"
+  expect rate(Slope { ticks: most, microseconds: 1 })
+    == "3689348814741910322800°C/h (6640827866535438581040°F/h)"
+}
+
+test "a slope that's as near to a rate as it can be looks different" {
+  // It's faster by one tick an hour, divided by its 9.2 × 10^18 microseconds.
+  barely = Slope { ticks: 2_562_047_788, microseconds: 9_223_372_036_799_999_999 }
+  expect rates(barely, units.Rate { ticks_per_hour: 1 }.slope())
+    == (
+      "0.00000011111111111111111112°C/h (0.00000020000000000000000002°F/h)",
+      "0.00000011111111111111111111°C/h (0.0000002°F/h)",
+    )
 }
 
 test "the clock rounds to a second, and runs past a day" {

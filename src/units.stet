@@ -27,6 +27,15 @@ pub data Difference { ticks: Int }
 pub data Rate { ticks_per_hour: Int }
 pub data Time { microseconds: Int }
 
+pub const microseconds_per_hour = 3_600_000_000
+
+// So many ticks in so long. Unlike a Rate, it can hold any distance over any time without rounding.
+pub data Slope { ticks: Int, microseconds: Int } where microseconds > 0
+
+pub fn Rate.slope(self) -> Slope {
+  Slope { ticks: @ticks_per_hour, microseconds: microseconds_per_hour }
+}
+
 pub table OutOfRange  | message: Str {
   below_absolute_zero | "this temperature is below absolute zero"
   too_large           | "this value is too large to work with"
