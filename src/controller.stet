@@ -4,7 +4,7 @@ import ./firing { Curve, Kiln }
 import ./hours { Hours, Total }
 import ./rounding { are_segments_for, can_keep_up, target_before, ticks_at }
 import ./show
-import ./units { Rate, Scale, Temperature }
+import ./units { Rate, Scale, Slope, Temperature }
 
 // How many segments a controller holds.
 pub type Capacity = Int where it >= 1
@@ -44,7 +44,7 @@ pub type Program {
 
 // Why the controller can't take a program, and the step that begins the segment at fault.
 pub data Misfit { step: Size, reason: Reason }
-pub type Reason = too_many(needed: Size, Capacity) | too_slow(Rate, Scale)
+pub type Reason = too_many(needed: Size, Capacity) | too_slow(Slope, Scale)
 
 pub fn Misfit.message(self) -> Text {
   claim never panics
@@ -52,9 +52,8 @@ pub fn Misfit.message(self) -> Text {
   match @reason {
     :too_many(needed, capacity) =>
       "the program needs {needed} segments, but the controller only holds {capacity}"
-    :too_slow(rate, scale) =>
-      "this segment's rate of {show.rate(rate.slope())} comes to 0 in whole "
-        + "°{scale.letter}/h; if the controller takes a time for each ramp, use `--timed`"
+    :too_slow(rate, scale) => "this segment's rate of {show.rate(rate)} comes to 0 in whole "
+      + "°{scale.letter}/h; if the controller takes a time for each ramp, use `--timed`"
   }
 }
 
@@ -207,12 +206,15 @@ fn moves(curve: Curve, step: Size, scale: Scale) -> Bool {
 }
 
 // The rate of the segment that begins at this step, before it's rounded.
-fn written_rate(curve: Curve, step: Size, scale: Scale) -> Rate {
+fn written_rate(curve: Curve, step: Size, scale: Scale) -> Slope {
   proved require step < curve.steps.size
 
   match curve.steps[step] {
-    :ramp(_, rate) | :cool(_, rate) if moves(curve, step, scale) => rate
-    :ramp(_, _) | :cool(_, _) | :hold(_) => curve.kiln.heating  // It's a segment of opening holds.
+    :ramp(_, timing) | :cool(_, timing) if moves(curve, step, scale) =>
+      timing.slope(curve.distance(step))
+
+    // It's a segment of opening holds.
+    :ramp(_, _) | :cool(_, _) | :hold(_) => curve.kiln.heating.slope()
   }
 }
 
@@ -243,13 +245,15 @@ fn exact_time(curve: Curve, step: Size) -> Hours {
     <= result.numerator * 3_600_000_000_000_000_000 / result.denominator
     <= taken * 1_000_000_000
 
-  rise = curve.points[step + 1].temperature.ticks - curve.points[step].temperature.ticks
   match curve.steps[step] {
-    :ramp(_, rate) | :cool(_, rate) => Hours {
-      numerator: rise.abs(),
+    :ramp(_, :rate(rate)) | :cool(_, :rate(rate)) => Hours {
+      numerator: curve.distance(step),
       denominator: rate.ticks_per_hour,
     }
-    :hold(time) => Hours { numerator: time.microseconds, denominator: units.microseconds_per_hour }
+    :ramp(_, :time(time)) | :cool(_, :time(time)) | :hold(time) => Hours {
+      numerator: time.microseconds,
+      denominator: units.microseconds_per_hour,
+    }
   }
 }
 
@@ -263,11 +267,13 @@ fn degree_at(curve: Curve, point: Size, scale: Scale) -> Int {
 fn whole_degree(temperature: Temperature, top: Temperature, scale: Scale) -> Int {
   coldest = -(scale.zero / scale.ticks_per_degree)
   hottest = (top.ticks - scale.zero).floor_div(scale.ticks_per_degree)
-  min(max(nearest_degree(temperature.ticks - scale.zero, scale), coldest), hottest)
+  min(max(Int(nearest_degree(temperature.ticks - scale.zero, scale)), coldest), hottest)
 }
 
-fn whole_rate(rate: Rate, limit: Rate, scale: Scale) -> Int {
-  min(nearest_degree(rate.ticks_per_hour, scale), limit.ticks_per_hour / scale.ticks_per_degree)
+fn whole_rate(rate: Slope, limit: Rate, scale: Scale) -> Int {
+  // Half a degree is a whole number of ticks, so dropping part of one can't change what's nearest.
+  ticks_per_hour = i128(rate.ticks) * units.microseconds_per_hour / rate.microseconds
+  Int(min(nearest_degree(ticks_per_hour, scale), limit.ticks_per_hour / scale.ticks_per_degree))
 }
 
 fn fewest_minutes(degrees: Int, limit: Rate, scale: Scale) -> Int {
@@ -280,6 +286,6 @@ fn fewest_minutes(degrees: Int, limit: Rate, scale: Scale) -> Int {
 }
 
 // A half goes upward, even below zero.
-fn nearest_degree(ticks: Int, scale: Scale) -> Int {
-  Int((i128(ticks) + scale.ticks_per_degree / 2).floor_div(scale.ticks_per_degree))
+fn nearest_degree(ticks: i128, scale: Scale) -> i128 {
+  (ticks + scale.ticks_per_degree / 2).floor_div(scale.ticks_per_degree)
 }

@@ -1,10 +1,13 @@
 // Turns steps into a timed curve. A Curve can only be made here, so it always suits its kiln.
 import ./show
-import ./units { Rate, Temperature, Time, microseconds_per_hour }
+import ./units { Rate, Slope, Temperature, Time, microseconds_per_hour }
 
 pub data Kiln { top: Temperature, heating: Rate, cooling: Rate }
-pub type Step = ramp(target: Temperature, Rate) | hold(Time) | cool(target: Temperature, Rate)
+pub type Step = ramp(target: Temperature, Timing) | hold(Time) | cool(target: Temperature, Timing)
 pub data Point { elapsed: Time, temperature: Temperature }
+
+// A ramp or a cool is given either its rate or its time, and the other follows from its distance.
+pub type Timing = rate(Rate) | time(Time)
 
 // The temperature goes in a straight line from each point to the next. The first point is the
 // start, and each step adds the point where it ends.
@@ -36,35 +39,49 @@ spec fn leads_to(from: Point, step: Step, to: Point) -> Bool {
   taken = to.elapsed.microseconds - from.elapsed.microseconds
   rise = to.temperature.ticks - from.temperature.ticks
   match step {
-    :ramp(target, rate) => to.temperature == target and is_time_for(rise, rate, taken)
-    :cool(target, rate) => to.temperature == target and is_time_for(-rise, rate, taken)
+    :ramp(target, timing) => to.temperature == target and is_time_for(rise, timing, taken)
+    :cool(target, timing) => to.temperature == target and is_time_for(-rise, timing, taken)
     :hold(time) => rise == 0 and taken == time.microseconds
   }
 }
 
-// `taken` is the first whole microsecond at which the rate has covered the distance.
-spec fn is_time_for(distance: Int, rate: Rate, taken: Int) -> Bool {
-  rate.ticks_per_hour * (taken - 1) < distance * 3_600_000_000 <= rate.ticks_per_hour * taken
+// `taken` is the time that was given, or else the first whole microsecond at which the rate has
+// covered the distance.
+spec fn is_time_for(distance: Int, timing: Timing, taken: Int) -> Bool {
+  match timing {
+    :rate(rate) =>
+      rate.ticks_per_hour * (taken - 1) < distance * 3_600_000_000 <= rate.ticks_per_hour * taken
+    :time(time) => taken == time.microseconds
+  }
 }
 
 // The rules for a step that begins at `now`.
 pub spec fn is_allowed(kiln: Kiln, now: Temperature, step: Step) -> Bool {
   match step {
-    :ramp(target, rate) => now.ticks <= target.ticks <= kiln.top.ticks
-      and 0 < rate.ticks_per_hour <= kiln.heating.ticks_per_hour
-    :cool(target, rate) =>
-      target.ticks <= now.ticks and 0 < rate.ticks_per_hour <= kiln.cooling.ticks_per_hour
+    :ramp(target, timing) => now.ticks <= target.ticks <= kiln.top.ticks
+      and keeps_to(kiln.heating, target.ticks - now.ticks, timing)
+    :cool(target, timing) =>
+      target.ticks <= now.ticks and keeps_to(kiln.cooling, now.ticks - target.ticks, timing)
     :hold(time) => time.microseconds >= 0
+  }
+}
+
+spec fn keeps_to(limit: Rate, distance: Int, timing: Timing) -> Bool {
+  match timing {
+    :rate(rate) => 0 < rate.ticks_per_hour <= limit.ticks_per_hour
+    :time(time) =>
+      time.microseconds > 0 and distance * 3_600_000_000 <= limit.ticks_per_hour * time.microseconds
   }
 }
 
 pub type Refusal =
   | too_hot(asked: Temperature, top: Temperature)
-  | heats_too_fast(asked: Rate, fastest: Rate)
-  | cools_too_fast(asked: Rate, fastest: Rate)
+  | heats_too_fast(asked: Slope, fastest: Rate)
+  | cools_too_fast(asked: Slope, fastest: Rate)
   | ramps_down(target: Temperature, now: Temperature)
   | cools_up(target: Temperature, now: Temperature)
   | rate_not_positive
+  | time_not_positive
   | negative_hold
 
 // The elapsed time would pass 292,000 years, and no longer fit in a Time.
@@ -77,11 +94,11 @@ pub fn Refusal.message(self) -> Text {
       "{shown} is above the kiln's top temperature of {limit}"
     }
     :heats_too_fast(asked, fastest) => {
-      (shown, limit) = show.rates(asked.slope(), fastest.slope())
+      (shown, limit) = show.rates(asked, fastest.slope())
       "{shown} is faster than the kiln's heating limit of {limit}"
     }
     :cools_too_fast(asked, fastest) => {
-      (shown, limit) = show.rates(asked.slope(), fastest.slope())
+      (shown, limit) = show.rates(asked, fastest.slope())
       "{shown} is faster than the kiln's cooling limit of {limit}"
     }
     :ramps_down(target, now) => {
@@ -93,6 +110,7 @@ pub fn Refusal.message(self) -> Text {
       "can't cool from {from} to a hotter target, {to}; use `ramp` to go up"
     }
     :rate_not_positive => "a rate has to be above zero, even for cooling"
+    :time_not_positive => "the time for a ramp or a cool has to be above zero"
     :negative_hold => "a hold can't be for less than no time"
   }
 }
@@ -130,8 +148,8 @@ pub fn Curve.add(edit self, step: Step) fails Refusal | TooLong {
   if @kiln.refusal(from.temperature, step) is some(reason) { fail reason }
 
   (temperature, microseconds) = match step {
-    :ramp(target, rate) => (target, time_to_cover(target.ticks - from.temperature.ticks, rate))
-    :cool(target, rate) => (target, time_to_cover(from.temperature.ticks - target.ticks, rate))
+    :ramp(target, timing) | :cool(target, timing) =>
+      (target, timing.time_to_cover(distance(from.temperature, target)))
     :hold(time) => (from.temperature, i128(time.microseconds))
   }
 
@@ -145,19 +163,49 @@ fn Kiln.refusal(self, now: Temperature, step: Step) -> Refusal? {
     :ramp(target, _) if target.ticks > @top.ticks => :too_hot(target, @top)
     :ramp(target, _) if target.ticks < now.ticks => :ramps_down(target, now)
     :cool(target, _) if target.ticks > now.ticks => :cools_up(target, now)
-    :ramp(_, rate) | :cool(_, rate) if rate.ticks_per_hour <= 0 => :rate_not_positive
-    :ramp(_, rate) if rate.ticks_per_hour > @heating.ticks_per_hour =>
-      :heats_too_fast(rate, @heating)
-    :cool(_, rate) if rate.ticks_per_hour > @cooling.ticks_per_hour =>
-      :cools_too_fast(rate, @cooling)
-    :hold(time) if time.microseconds < 0 => :negative_hold
-    :ramp(_, _) | :cool(_, _) | :hold(_) => none
+    :ramp(_, :rate(rate)) | :cool(_, :rate(rate)) if rate.ticks_per_hour <= 0 => :rate_not_positive
+    :ramp(_, :time(time)) | :cool(_, :time(time)) if time.microseconds <= 0 => :time_not_positive
+    :ramp(target, timing) => {
+      slope = timing.slope(distance(now, target))
+      if is_faster(slope, @heating) { :heats_too_fast(slope, @heating) } else { none }
+    }
+    :cool(target, timing) => {
+      slope = timing.slope(distance(now, target))
+      if is_faster(slope, @cooling) { :cools_too_fast(slope, @cooling) } else { none }
+    }
+    :hold(time) => if time.microseconds < 0 { :negative_hold } else { none }
+  }
+}
+
+fn is_faster(slope: Slope, limit: Rate) -> Bool {
+  i128(slope.ticks) * microseconds_per_hour > i128(limit.ticks_per_hour) * slope.microseconds
+}
+
+// In ticks.
+fn distance(from: Temperature, to: Temperature) -> Int { (to.ticks - from.ticks).abs() }
+
+// How far a step of the curve goes, in ticks.
+pub fn Curve.distance(self, step: Size) -> Int {
+  proved require step < @steps.size
+
+  distance(@points[step].temperature, @points[step + 1].temperature)
+}
+
+// The exact rate of a step that goes this far.
+pub fn Timing.slope(self, ticks: Int) -> Slope {
+  match self {
+    :rate(rate) => rate.slope()
+    :time(time) => Slope { ticks, microseconds: time.microseconds }
   }
 }
 
 // In microseconds. It rounds up, so that a step at the kiln's limit isn't made steeper than that.
-fn time_to_cover(ticks: Int, rate: Rate) -> i128 {
-  require rate.ticks_per_hour > 0
+fn Timing.time_to_cover(self, ticks: Int) -> i128 {
+  require self is not :rate(rate) or rate.ticks_per_hour > 0
 
-  (i128(ticks) * microseconds_per_hour).div_round(rate.ticks_per_hour, :ceiling) else never
+  match self {
+    :rate(rate) =>
+      (i128(ticks) * microseconds_per_hour).div_round(rate.ticks_per_hour, :ceiling) else never
+    :time(time) => time.microseconds
+  }
 }

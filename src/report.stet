@@ -2,7 +2,7 @@
 import printf
 import unicode
 import ./controller { Program }
-import ./firing { Curve, Point, Step }
+import ./firing { Curve, Point, Timing }
 import ./schedule { Rejection }
 import ./show
 
@@ -21,12 +21,12 @@ pub fn curve_table(curve: Curve) -> Text {
           and cells[0] == show.clock(point.elapsed)
           and cells[1] == show.reading(point.temperature, :celsius)
           and cells[2] == show.reading(point.temperature, :fahrenheit)
-          and cells[3] == if i == 0 { "start" } else { describe(curve.steps[i - 1]) }
+          and cells[3] == if i == 0 { "start" } else { describe(curve, i - 1) }
       }
   }
 
   var rows: List<List<Text>> = [["Elapsed", "°C", "°F", "After"], row(curve.points[0], "start")]
-  for i, step in curve.steps { rows.push(row(curve.points[i + 1], describe(step))) }
+  for i in 0..curve.steps.size { rows.push(row(curve.points[i + 1], describe(curve, i))) }
   unicode.format_table(rows, [:right, :right, :right, :left])
 }
 
@@ -36,11 +36,21 @@ fn row(point: Point, description: Str) -> List<Text> {
   [show.clock(point.elapsed), celsius, fahrenheit, description]
 }
 
-fn describe(step: Step) -> Text {
-  match step {
-    :ramp(_, rate) => "ramp at {show.rate(rate.slope())}"
+fn describe(curve: Curve, step: Size) -> Text {
+  proved require step < curve.steps.size
+
+  match curve.steps[step] {
+    :ramp(_, timing) => describe_move("ramp", timing, curve.distance(step))
     :hold(time) => "hold for {show.clock(time)}"
-    :cool(_, rate) => "cool at {show.rate(rate.slope())}"
+    :cool(_, timing) => describe_move("cool", timing, curve.distance(step))
+  }
+}
+
+fn describe_move(verb: Str, timing: Timing, distance: Int) -> Text {
+  rate = show.rate(timing.slope(distance))
+  match timing {
+    :rate(_) => "{verb} at {rate}"
+    :time(time) => "{verb} in {show.clock(time)} at {rate}"
   }
 }
 

@@ -1,7 +1,7 @@
 // What a controller's program has to be, for the claims in controller.stet. None of this runs, and
 // it's kept apart from that code so that one slip can't change both.
 import ./controller { Controller, Pace, Segment }
-import ./firing { Curve, Kiln }
+import ./firing { Curve, Kiln, Timing }
 import ./units { Rate, Scale, Temperature }
 
 pub spec fn degree(scale: Scale) -> Int {
@@ -44,9 +44,30 @@ pub spec fn whole_degree(temperature: Temperature, top: Temperature, scale: Scal
   if ticks_at(inside, scale) > top.ticks { inside - 1 } else { inside }
 }
 
+// A rate of `ticks` in every `hours` hours.
+spec data Ratio { ticks: Int, hours: Int }
+
+spec fn hourly(rate: Rate) -> Ratio { Ratio { ticks: rate.ticks_per_hour, hours: 1 } }
+
+// The rate that the step was given, or else its distance divided by its time.
+spec fn rate_of(timing: Timing, curve: Curve, step: Int) -> Ratio {
+  match timing {
+    :rate(rate) => hourly(rate)
+    :time(time) => Ratio { ticks: distance(curve, step) * 3_600_000_000, hours: time.microseconds }
+  }
+}
+
+spec fn distance(curve: Curve, step: Int) -> Int {
+  if not (0 <= step < curve.points.size - 1) { return 0 }
+  rise = curve.points[step + 1].temperature.ticks - curve.points[step].temperature.ticks
+  if rise < 0 { -rise } else { rise }
+}
+
 // The nearest whole rate, or the next one down if that passes the limit.
-pub spec fn whole_rate(rate: Rate, limit: Rate, scale: Scale) -> Int {
-  nearest = (2 * rate.ticks_per_hour + degree(scale)).floor_div(2 * degree(scale))
+spec fn whole_rate(rate: Ratio, limit: Rate, scale: Scale) -> Int {
+  if rate.hours <= 0 { return 0 }
+  one = degree(scale) * rate.hours
+  nearest = (2 * rate.ticks + one).floor_div(2 * one)
   if nearest * degree(scale) > limit.ticks_per_hour { nearest - 1 } else { nearest }
 }
 
@@ -79,8 +100,8 @@ pub spec fn is_pace_for(pace: Pace, curve: Curve, step: Int, controller: Control
   scale = controller.scale
   written = curve.steps.get(step) else return false
   (rate, limit) = match written {
-    :ramp(_, rate) => (rate, curve.kiln.heating)
-    :cool(_, rate) => (rate, curve.kiln.cooling)
+    :ramp(_, timing) => (rate_of(timing, curve, step), curve.kiln.heating)
+    :cool(_, timing) => (rate_of(timing, curve, step), curve.kiln.cooling)
     :hold(_) => return false
   }
 
@@ -101,8 +122,8 @@ pub spec fn is_pace_for(pace: Pace, curve: Curve, step: Int, controller: Control
 
 pub spec fn is_opening_pace(pace: Pace, kiln: Kiln, controller: Controller) -> Bool {
   match pace {
-    :per_hour(whole) =>
-      not controller.is_timed and whole == whole_rate(kiln.heating, kiln.heating, controller.scale)
+    :per_hour(whole) => not controller.is_timed
+      and whole == whole_rate(hourly(kiln.heating), kiln.heating, controller.scale)
     :minutes(minutes) => controller.is_timed and minutes == 0
   }
 }
@@ -159,9 +180,11 @@ pub spec fn is_close(segment: Segment, curve: Curve, scale: Scale) -> Bool {
   one = degree(scale)
   -one < ticks_at(segment.target, scale) - end.temperature.ticks < one
     and match (step, segment.pace) {
-      (:ramp(_, rate), :per_hour(whole)) | (:cool(_, rate), :per_hour(whole)) => segment.target
-          == degree_at(curve, segment.step, scale)
-        or -one < whole * one - rate.ticks_per_hour < one
+      (:ramp(_, timing), :per_hour(whole)) | (:cool(_, timing), :per_hour(whole)) => {
+        rate = rate_of(timing, curve, segment.step)
+        segment.target == degree_at(curve, segment.step, scale)
+          or (whole - 1) * one * rate.hours < rate.ticks < (whole + 1) * one * rate.hours
+      }
       else => true
     }
 }

@@ -38,13 +38,13 @@ fn read_statement(edit input: Scanner, names: Names) -> Statement {
     :start(read_temperature(edit input, names))
   } else if eat_keyword(edit input, "ramp") {
     (target, rate) = read_target_and_rate(edit input, names)
-    :step(:ramp(target, rate))
+    :step(:ramp(target, :rate(rate)))
   } else if eat_keyword(edit input, "hold") {
     expect_keyword(edit input, "for")
     :step(:hold(read_time(edit input, names)))
   } else if eat_keyword(edit input, "cool") {
     (target, rate) = read_target_and_rate(edit input, names)
-    :step(:cool(target, rate))
+    :step(:cool(target, :rate(rate)))
   } else {
     fail expected(input, "`kiln`, `let`, `start`, `ramp`, `hold` or `cool`")
   }

@@ -16,8 +16,8 @@ test "each kind of line is read" {
   expect alone("kiln heating 90F/h") == Statement.heating(slow)
   expect alone("kiln cooling 50C/h") == Statement.cooling(slow)
   expect alone(each("start at 100\u{a0}°C", "start at 100\u{202f}°C")) == Statement.start(boiling)
-  expect alone("\tramp to 100C at 90F/h  # gently") == Statement.step(:ramp(boiling, slow))
-  expect alone("cool to 212F at 50C/h") == Statement.step(:cool(boiling, slow))
+  expect alone("\tramp to 100C at 90F/h  # gently") == Statement.step(:ramp(boiling, :rate(slow)))
+  expect alone("cool to 212F at 50C/h") == Statement.step(:cool(boiling, :rate(slow)))
   expect alone("hold for 1h") == Statement.step(:hold(units.time(60, :minute)))
   expect alone(each("", "  ", "# ramp to 5000C")) is none
 }
