@@ -141,3 +141,32 @@ test "the earlier refusal is reported, and at one step the count" {
   expect outcome(source, Controller { ..celsius, capacity: 3 })
     .starts_with("2: this segment's rate")
 }
+
+test "the rate of a step that's given a time is rounded once, and keeps to its limit" {
+  expect outcome(kiln + "ramp to 221C in 2h") == "101/h to 221 hold 0"
+  expect outcome(kiln + "ramp to 21C in 2h") == "1/h to 21 hold 0"
+
+  // This is less than a tick an hour short of 100.5°C/h.
+  expect outcome(kiln + "ramp to 221C in 2h 0.000001s") == "100/h to 221 hold 0"
+
+  uneven = kiln.replace("200C/h", "100.5C/h")
+  expect outcome(uneven + "cool to -181C in 2h") == "100/h to -181 hold 0"
+  expect outcome(uneven + "cool to -181C in 2h", timed) == "120min to -181 hold 0"
+  expect outcome(kiln + "ramp to 31C in 132s", timed) == "3min to 31 hold 0"
+}
+
+test "a step that's given too long a time for a rate is refused, unless the program is timed" {
+  source = kiln + "hold for 1h\ncool to 19C in 1000000000h"
+  expect outcome(source)
+    .starts_with("1: this segment's rate of 0.000000001°C/h (0.000000002°F/h) comes to 0")
+  expect outcome(source, timed) == "0min to 20 hold 60, 60000000000min to 19 hold 0"
+}
+
+test "a step's given time goes to the nearest minute, as a ramp or as a hold" {
+  expect outcome(kiln + "ramp to 23C in 90s", timed) == "2min to 23 hold 0"
+  expect outcome(kiln + "ramp to 23C in 89.999999s", timed) == "1min to 23 hold 0"
+
+  warm = kiln + "ramp to 100C at 50C/h\nramp to 100.4C in 20s\n"
+  expect outcome(warm + "cool to 100.4C in 10s") == "50/h to 100 hold 1"
+  expect outcome(warm + "cool to 100.4C in 9.999999s") == "50/h to 100 hold 0"
+}

@@ -243,3 +243,139 @@ test "a program that can't be written ends the tool with 3" with scenarios {
     expect process.wait_for_exit(1m) == 3
   })
 }
+
+const limits = "kiln top 1300C\nkiln heating 300C/h\nkiln cooling 200C/h\n"
+
+const bisque = """
+  ramp to 600C in 6h
+  ramp to 1000C in 2h 30min
+  hold for 15min
+  cool to 500C in 7h
+  """
+
+const mixed_timings = """
+  let dry = 1h 30min
+  let peak = 2232F
+  start at 68F
+  ramp to 220F in dry + 30min
+  ramp to peak at 270F/h
+  cool to peak - delta 100F in 45 minutes
+  cool to 760C in 6h - dry
+  """
+
+test "a step that's given a time shows that time and its rate" with scenarios {
+  table = """
+     Elapsed      °C      °F  After
+     0:00:00    20.0    68.0  start
+     6:00:00   600.0  1112.0  ramp in 6:00:00 at 96.7°C/h (174°F/h)
+     8:30:00  1000.0  1832.0  ramp in 2:30:00 at 160°C/h (288°F/h)
+     8:45:00  1000.0  1832.0  hold for 0:15:00
+    15:45:00   500.0   932.0  cool in 7:00:00 at 71.4°C/h (128.6°F/h)
+
+    """
+  with_tool(() => {
+    expect run_command("-", input: limits + bisque) == CommandResult { stdout: table }
+  })
+}
+
+test "times may have names and sums, and be mixed with rates in either scale" with scenarios {
+  table = """
+     Elapsed      °C      °F  After
+     0:00:00    20.0    68.0  start
+     2:00:00   104.4   220.0  ramp in 2:00:00 at 42.2°C/h (76°F/h)
+     9:27:07  1222.2  2232.0  ramp at 150°C/h (270°F/h)
+    10:12:07  1166.7  2132.0  cool in 0:45:00 at 74.1°C/h (133.3°F/h)
+    14:42:07   760.0  1400.0  cool in 4:30:00 at 90.4°C/h (162.7°F/h)
+
+    """
+  with_tool(() => {
+    expect run_command("-", input: limits + mixed_timings) == CommandResult { stdout: table }
+  })
+}
+
+test "a program has the rate that a step's time calls for" with scenarios {
+  table = """
+    Segment  °C/h    °C  Hold  Elapsed
+          1    97   600  0:00     5:59
+          2   160  1000  0:15     8:44
+          3    71   500  0:00    15:46
+
+    """
+  with_tool(() => {
+    expect run_command("--controller C -", input: limits + bisque)
+      == CommandResult { stdout: table }
+  })
+}
+
+test "a timed program has the time that a step was given" with scenarios {
+  table = """
+    Segment  Ramp    °F  Hold  Elapsed
+          1  2:00   220  0:00     2:00
+          2  7:27  2232  0:00     9:27
+          3  0:45  2132  0:00    10:12
+          4  4:30  1400  0:00    14:42
+
+    """
+  with_tool(() => {
+    expect run_command("--controller F --timed -", input: limits + mixed_timings)
+      == CommandResult { stdout: table }
+  })
+}
+
+test "`in` may be a name, and a step that goes nowhere has a rate of 0" with scenarios {
+  input = limits + """
+    let in = 100C
+    let wait = 1h 15min
+    ramp to in in 2h
+    cool to 212F in wait
+    """
+  table = """
+    Elapsed     °C     °F  After
+    0:00:00   20.0   68.0  start
+    2:00:00  100.0  212.0  ramp in 2:00:00 at 40°C/h (72°F/h)
+    3:15:00  100.0  212.0  cool in 1:15:00 at 0°C/h (0°F/h)
+
+    """
+  with_tool(() => {
+    expect run_command("-", input: input) == CommandResult { stdout: table }
+  })
+}
+
+test "a step that's given a time and goes nowhere is a hold in a program" with scenarios {
+  input = limits + """
+    ramp to 68F in 30min
+    ramp to 100C in 2h
+    cool to 212F in 1h 15min
+    hold for 10min
+    ramp to 500C at 100C/h
+    """
+  table = """
+    Segment  °C/h   °C  Hold  Elapsed
+          1   300   20  0:30     0:30
+          2    40  100  1:25     3:55
+          3   100  500  0:00     7:55
+
+    """
+  with_tool(() => {
+    expect run_command("--controller C -", input: input) == CommandResult { stdout: table }
+  })
+}
+
+test "a time of zero, or a rate after `in`, is rejected at its line" with scenarios {
+  (steps, message) = each(
+    (
+      "cool to 600C in 1h - 60min",
+      "<stdin>:5: the time for a ramp or a cool has to be above zero\n"
+        + "  5 | cool to 600C in 1h - 60min\n",
+    ),
+    (
+      "hold for 10min\nramp to 900C in 100C/h",
+      "<stdin>:6: expected a time, such as `15min`, but this is a rate\n"
+        + "  6 | ramp to 900C in 100C/h\n",
+    ),
+  )
+  with_tool(() => {
+    expect run_command("-", input: limits + "ramp to 600C in 6h\n{steps}\n")
+      == CommandResult { exit_code: 1, stderr: message }
+  })
+}

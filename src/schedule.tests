@@ -56,6 +56,24 @@ test "a broken limit is reported at its line, counting blanks and comments" {
     == "7: can't ramp from 500°C (932°F) to a colder target, 482.2°C (900°F); use `cool` to go down"
 }
 
+test "a time that's too short is reported with its rate, however near or far the limit is" {
+  expect outcome(kiln + "ramp to 600C in 1h")
+    == "4: 580°C/h (1044°F/h) is faster than the kiln's heating limit of 300°C/h (540°F/h)"
+  expect outcome(kiln + "cool to -180C in 1h - 0.000001s")
+    == "4: 200.0000001°C/h (360.0000001°F/h) is faster than the kiln's cooling limit of "
+      + "200°C/h (360°F/h)"
+  expect outcome(kiln + "ramp to 1020C in 0.000001s")
+    == "4: 3600000000000°C/h (6480000000000°F/h) is faster than the kiln's heating limit of "
+      + "300°C/h (540°F/h)"
+  expect outcome(kiln + each("ramp to 600C in 0s", "cool to 20C in -1h"))
+    == "4: the time for a ramp or a cool has to be above zero"
+}
+
+test "a time may be exactly at a limit that's in the other scale" {
+  expect outcome(kiln + "ramp to 2372F in 4h 16min\ncool to 1100C in 1h")
+    == "0:00:00 20.0, 4:16:00 1300.0, 5:16:00 1100.0"
+}
+
 test "each limit is declared once, before it's needed" {
   limit = each(kiln.lines())
   word = limit.words().get(1) else panic("a limit has three words")
@@ -81,7 +99,8 @@ test "a bad value is rejected even if it's never used" {
 }
 
 test "a firing that's too long to count is rejected" {
-  expect outcome(kiln + "hold for 2000000000h\n".repeat(2))
+  step = each("hold for", "ramp to 30C in")
+  expect outcome(kiln + "{step} 2000000000h\n".repeat(2))
     == "5: the firing would last too long to work out"
 }
 

@@ -2,7 +2,7 @@
 import scan { Scanner }
 import ./characters
 import ./expression { Names, read_rate, read_temperature, read_time }
-import ./firing { Step }
+import ./firing { Step, Timing }
 import ./units { Rate, Temperature }
 import ./values { Value }
 import ./words { Mistake, eat_keyword, expect_keyword, expected }
@@ -37,14 +37,14 @@ fn read_statement(edit input: Scanner, names: Names) -> Statement {
     expect_keyword(edit input, "at")
     :start(read_temperature(edit input, names))
   } else if eat_keyword(edit input, "ramp") {
-    (target, rate) = read_target_and_rate(edit input, names)
-    :step(:ramp(target, :rate(rate)))
+    (target, timing) = read_target_and_timing(edit input, names)
+    :step(:ramp(target, timing))
   } else if eat_keyword(edit input, "hold") {
     expect_keyword(edit input, "for")
     :step(:hold(read_time(edit input, names)))
   } else if eat_keyword(edit input, "cool") {
-    (target, rate) = read_target_and_rate(edit input, names)
-    :step(:cool(target, :rate(rate)))
+    (target, timing) = read_target_and_timing(edit input, names)
+    :step(:cool(target, timing))
   } else {
     fail expected(input, "`kiln`, `let`, `start`, `ramp`, `hold` or `cool`")
   }
@@ -57,9 +57,20 @@ fn read_limit(edit input: Scanner, names: Names) -> Statement {
   fail expected(input, "`top`, `heating` or `cooling`")
 }
 
-fn read_target_and_rate(edit input: Scanner, names: Names) -> (Temperature, Rate) {
+fn read_target_and_timing(edit input: Scanner, names: Names) -> (Temperature, Timing) {
   expect_keyword(edit input, "to")
   target = read_temperature(edit input, names)
-  expect_keyword(edit input, "at")
-  (target, read_rate(edit input, names))
+  (timing, other_keyword) = if eat_keyword(edit input, "at") {
+    (Timing.rate(read_rate(edit input, names)), "in")
+  } else if eat_keyword(edit input, "in") {
+    (Timing.time(read_time(edit input, names)), "at")
+  } else {
+    fail expected(input, "`at` or `in`")
+  }
+
+  if eat_keyword(edit input, other_keyword) {
+    fail Mistake { message: "a step can have a rate after `at` or a time after `in`, but not both" }
+  }
+
+  (target, timing)
 }

@@ -22,6 +22,42 @@ test "each kind of line is read" {
   expect alone(each("", "  ", "# ramp to 5000C")) is none
 }
 
+test "a ramp or a cool may be given any time that a hold may" {
+  var names = Names()
+  names["dry"] = :time(units.time(1, :hour))
+  written = each("90 minutes", "1h 30min", "1.5h", "dry + 30min", "(3h - dry) - 1800s  # slowly")
+  boiling = units.temperature(100, :celsius)
+  timing = Timing.time(units.time(90, :minute))
+  expect read("ramp to 100C in {written}", names) == Statement.step(:ramp(boiling, timing))
+  expect read("cool to 212F in {written}", names) == Statement.step(:cool(boiling, timing))
+}
+
+test "a step has a rate or a time, and not both" {
+  step = each("ramp to 100C", "cool to 100C")
+  expect mistake_in("{step} {each("at 50C/h in 2h", "in 1h 30min at 50C/h")}")
+    == "a step can have a rate after `at` or a time after `in`, but not both"
+  expect mistake_in("{step} for 2h") == "expected `at` or `in`, but found `for`"
+  expect mistake_in("{step} in") == "expected a value, but the line ends"
+  expect mistake_in("{step} in 1h in 2h") == "expected the end of the line, but found `in`"
+  expect mistake_in("{step} in 50C/h") == "expected a time, such as `15min`, but this is a rate"
+  expect mistake_in("{step} at 2h") == "expected a rate, such as `100C/h`, but this is a time"
+}
+
+test "`in` may name a target, a rate or a time" {
+  (value, line) = each(
+    ("100C", "ramp to @ in 2h"),
+    ("100C", "ramp to @ at 50C/h"),
+    ("delta 5C", "cool to 100C - @ in 2h"),
+    ("50C/h", "ramp to 100C at @"),
+    ("1h", "cool to 100C in @ + @"),
+    ("1h", "hold for @"),
+  )
+  some(:name(name, worth)) = alone("let in = {value}") else panic("it gives a name")
+  var names = Names()
+  names[name] = worth
+  expect read(line.replace("@", "in"), names) == alone(line.replace("@", value))
+}
+
 test "a figure space or a thin space may come before a unit" {
   space = each("\u{2007}", "\u{2009}")
   expect alone("start at 100{space}°C") == Statement.start(units.temperature(100, :celsius))
@@ -34,7 +70,7 @@ test "a mistake says what was expected" {
   expect mistake_in("let at = 5C") == "expected a name, but found `at`"
   expect mistake_in("let cone-6 = 5C") == "expected `=`, but found `-6`"
   expect mistake_in("ramp to at 50C/h") == "expected a value, but found `at`"
-  expect mistake_in("cool to 100C") == "expected `at`, but the line ends"
+  expect mistake_in("cool to 100C") == "expected `at` or `in`, but the line ends"
   expect mistake_in("hold for 1h hold for 2h") == "expected the end of the line, but found `hold`"
 }
 

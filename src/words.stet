@@ -7,7 +7,8 @@ pub data Mistake { message: Text }
 pub const letters = ascii_set_where(c => c.is_letter())
 const name_characters = ascii_set_where(c => c.is_letter() or c.is_digit() or c == '_')
 
-// These come right before a value, so they can't be the name of one.
+// These come right before a value, so they can't be the name of one. So does `in`, but schedules
+// already use it as a name, and it's only a keyword after a target, where no name could come.
 const reserved: List<Text> = ["to", "at", "for", "delta"]
 
 pub fn scanner(line: Str) -> Scanner { scan.new(line, scan.Comments { line: "#" }) }
