@@ -54,7 +54,7 @@ table Fraction | millionths: Int {
   messy        | 283_617
 }
 
-type Nudge = Int where -1 <= it <= 1  // In millionths of a degree.
+type Nudge = Int where -1 <= it <= 1  // In millionths of a degree, or of a second.
 type Name = peak | low
 
 type Target =
@@ -68,12 +68,17 @@ type Speed =
   | near_heating(Nudge, Scale)
   | near_cooling(Nudge, Scale)
 
+type Span =
+  | written(whole: i8, Fraction, Unit)
+  | near_time_at(Speed, Nudge)  // what the step would take at that speed
+
+type Timing = rate(Speed) | time(Span)
 type Spelling = plain | sum | nested | through_let
 
 type Move =
-  | toward(Target, Spelling, Speed, Spelling)  // a ramp or a cool, whichever gets there
-  | ramp(Target, Spelling, Speed, Spelling)
-  | cool(Target, Spelling, Speed, Spelling)
+  | toward(Target, Spelling, Timing, Spelling)  // a ramp or a cool, whichever gets there
+  | ramp(Target, Spelling, Timing, Spelling)
+  | cool(Target, Spelling, Timing, Spelling)
   | hold(whole: i8, Fraction, Unit)
   | give(Name, Target, Spelling)
   | start(Target, Spelling)
@@ -89,8 +94,19 @@ data Quantity { text: Text, worth: Int }
 // Any of the reasons may be given, if the line has several faults.
 data Fault { line_number: Int, reasons: List<Text> }
 
-// A step takes `length / per_hour` hours. A ramp's or a cool's `per_hour` is its rate.
-data Taken { line_number: Int, verb: Text, from: Int, to: Int, length: Int, per_hour: Int }
+// A rate of `above / below` an hour.
+data Ratio { above: i128, below: Int = 1 }
+
+// A step takes `length / per_hour` hours.
+data Taken {
+  line_number: Int,
+  verb: Text,
+  from: Int,
+  to: Int,
+  rate: Ratio,
+  length: Int,
+  per_hour: Int,
+}
 
 type Model {
   lines: List<Text> = [],
@@ -116,21 +132,26 @@ fn short_text(units: Int, places: Int) -> Text {
 }
 
 // In units of the last place, with ties going away from zero.
-fn rounded(worth: Int, scale: Scale, places: Int) -> Int {
-  one_degree = scale.millionth * million
-  worth.sign() * Int((i128(worth.abs()) * 10.pow(places) + one_degree / 2) / one_degree)
+fn rounded(worth: i128, scale: Scale, places: Int, below: Int = 1) -> Int {
+  one_degree = i128(scale.millionth) * million * below
+  Int(worth.sign() * ((worth.abs() * 10.pow(places) + one_degree / 2) / one_degree))
 }
+
+fn Ratio.rounded(self, scale: Scale, places: Int) -> Int { rounded(@above, scale, places, @below) }
+
+fn Ratio.is_within(self, limit: Int?) -> Bool { @above <= i128(limit else return true) * @below }
 
 fn clock_text(microseconds: i128) -> Text {
   seconds = Int((microseconds + million / 2) / million)
   "{seconds / 3600}:{(seconds % 3600 / 60).zero_pad(2)}:{(seconds % 60).zero_pad(2)}"
 }
 
-fn rate_text(worth: Int) -> Text {
+fn rate_text(rate: Ratio) -> Text {
+  if rate.above == 0 { return "0°C/h (0°F/h)" }
   var places = 1
-  while Scale.all.any(scale => rounded(worth, scale, places) == 0) { places += 1 }
-  celsius = short_text(rounded(worth, :celsius, places), places)
-  "{celsius}°C/h ({short_text(rounded(worth, :fahrenheit, places), places)}°F/h)"
+  while Scale.all.any(scale => rate.rounded(scale, places) == 0) { places += 1 }
+  celsius = short_text(rate.rounded(:celsius, places), places)
+  "{celsius}°C/h ({short_text(rate.rounded(:fahrenheit, places), places)}°F/h)"
 }
 
 // Notes a fault in the line that's about to be written, unless an earlier line has one.
@@ -191,6 +212,27 @@ fn Model.rate(edit self, speed: Speed, spelling: Spelling) -> Quantity {
   Quantity { text, worth: millionths * scale.millionth * per.per_hour }
 }
 
+// It's worth so many microseconds.
+fn Model.time(edit self, span: Span, spelling: Spelling, distance: Int) -> Quantity {
+  (millionths, unit) = match span {
+    :written(whole, part, unit) => (Int(whole) * million + part.millionths, unit)
+    :near_time_at(speed, nudge) => {
+      exact = i128(distance) * 3600 * million / max(@rate(speed, :plain).worth, 1)
+      (Int(min(exact, Int.max_value() / 2)) + nudge, Unit.second)
+    }
+  }
+
+  plain = "{short_text(millionths, 6)}{unit.word}"
+  text = match spelling {
+    :plain => plain
+    :sum => "{plain} + 1h 30min - 5400s"
+    :nested => "1min - (60s - {plain})"
+    :through_let => @name_for(plain)
+  }
+
+  Quantity { text, worth: millionths * (3600 / unit.per_hour) }
+}
+
 fn Model.add(edit self, move: Move) {
   line: Text = match move {
     :blank => ""
@@ -233,17 +275,28 @@ fn Model.add(edit self, move: Move) {
       microseconds = millionths * 3600 / unit.per_hour
       @begin()
       @require_that(microseconds >= 0, "less than no time")
-      @note_step("hold", @now, microseconds, 3600 * million)
+      @note_step("hold", @now, Ratio { above: 0 }, microseconds, 3600 * million)
       @arrive(microseconds, @now, "hold for {clock_text(max(microseconds, 0))}")
       "hold for {short_text(millionths, 6)}{unit.word}  # soak"
     }
-    :toward(target, a, speed, b) | :ramp(target, a, speed, b) | :cool(target, a, speed, b) => {
-      rate = @rate(speed, b)  // Its `let` has to be written before any fault in this line is noted.
+    :toward(target, a, timing, b) | :ramp(target, a, timing, b) | :cool(target, a, timing, b) => {
+      // Any `let` has to be written before a fault in this line is noted, so a copy looks ahead.
+      var ahead = copy self
+      distance = (ahead.temperature(target, :plain).worth - @now).abs()
+      (keyword, given) = match timing {
+        :rate(speed) => ("at", @rate(speed, b))
+        :time(span) => ("in", @time(span, b, distance))
+      }
+
       to = @temperature(target, a)
       is_ramp = move is :ramp(_, _, _, _) or (move is :toward(_, _, _, _) and to.worth > @now)
       verb = if is_ramp { "ramp" } else { "cool" }
-      @travel(verb, to.worth, rate.worth)
-      "{verb} to {to.text} at {rate.text}"
+      match timing {
+        :rate(_) => @travel_at(verb, to.worth, given.worth)
+        :time(_) => @travel_in(verb, to.worth, given.worth)
+      }
+
+      "{verb} to {to.text} {keyword} {given.text}"
     }
   }
 
@@ -258,26 +311,41 @@ fn Model.begin(edit self) {
   @arrive(0, @now, "start")
 }
 
-fn Model.travel(edit self, verb: Str, to: Int, rate: Int) {
+fn Model.check_move(edit self, verb: Str, to: Int, rate: Ratio) {
   @begin()
-  @require_that(rate > 0, "above zero")
   if verb == "ramp" {
     @require_that(to >= @now, "colder target")
     @require_that(to <= (@top else to), "top temperature")
-    @require_that(rate <= (@heating else rate), "heating limit")
+    @require_that(rate.is_within(@heating), "heating limit")
   } else {
     @require_that(to <= @now, "hotter target")
-    @require_that(rate <= (@cooling else rate), "cooling limit")
+    @require_that(rate.is_within(@cooling), "cooling limit")
   }
+}
 
+fn Model.travel_at(edit self, verb: Str, to: Int, per_hour: Int) {
+  rate = Ratio { above: per_hour }
+  @check_move(verb, to, rate)
+  @require_that(per_hour > 0, "a rate has to be above zero")
   if @fault is not none { return }
-  rounded_up = (i128((to - @now).abs()) * 3600 * million + rate - 1) / rate
-  @note_step(verb, to, (to - @now).abs(), rate)
+
+  rounded_up = (i128((to - @now).abs()) * 3600 * million + per_hour - 1) / per_hour
+  @note_step(verb, to, rate, (to - @now).abs(), per_hour)
   @arrive(rounded_up, to, "{verb} at {rate_text(rate)}")
 }
 
-fn Model.note_step(edit self, verb: Str, to: Int, length: Int, per_hour: Int) {
-  @steps.push(Taken { line_number: @lines.size + 1, verb, from: @now, to, length, per_hour })
+fn Model.travel_in(edit self, verb: Str, to: Int, microseconds: Int) {
+  rate = Ratio { above: i128((to - @now).abs()) * 3600 * million, below: microseconds }
+  @check_move(verb, to, if microseconds > 0 { rate } else { Ratio { above: 0 } })
+  @require_that(microseconds > 0, "the time for a ramp or a cool has to be above zero")
+  if @fault is not none { return }
+
+  @note_step(verb, to, rate, microseconds, 3600 * million)
+  @arrive(microseconds, to, "{verb} in {clock_text(microseconds)} at {rate_text(rate)}")
+}
+
+fn Model.note_step(edit self, verb: Str, to: Int, rate: Ratio, length: Int, per_hour: Int) {
+  @steps.push(Taken { line_number: @lines.size + 1, verb, from: @now, to, rate, length, per_hour })
 }
 
 fn Model.arrive(edit self, microseconds: i128, at: Int, description: Str) {
@@ -452,7 +520,7 @@ fn Model.program_text(self, scale: Scale, is_timed: Bool, capacity: Int?) -> Tex
       times.push((minutes, 60))
       minutes_text(minutes)
     } else {
-      var rate = rounded(lead?.per_hour else limit, scale, 0)
+      var rate = (lead?.rate else Ratio { above: limit }).rounded(scale, 0)
       if rate * one > limit { rate -= 1 }
       if rate == 0 { fail Fault { line_number, reasons: ["--timed"] } }
       times.push((distance, rate))
@@ -506,7 +574,10 @@ test "a valid schedule gives the model's program, or its first segment that won'
 }
 
 // These stay within six degrees of the top, so that many begin and end on the same whole degree.
-type SmallStep = toward(is_warm: Bool, Fraction, Pace, Fraction) | hold(seconds: i8)
+type SmallStep =
+  | toward(is_warm: Bool, Fraction, Pace, Fraction)
+  | toward_in(is_warm: Bool, Fraction, Span)
+  | hold(seconds: i8)
 
 test "small steps give the model's program" (steps: List<SmallStep>, capacity: FewSegments?) {
   var moves: List<Move> = [
@@ -521,7 +592,13 @@ test "small steps give the model's program" (steps: List<SmallStep>, capacity: F
       :toward(is_warm, part, pace, pace_part) => :toward(
         :written(if is_warm { :freezing } else { :frost }, part, :celsius),
         :plain,
-        :written(pace, pace_part, :celsius, :hour),
+        :rate(:written(pace, pace_part, :celsius, :hour)),
+        :plain,
+      )
+      :toward_in(is_warm, part, span) => :toward(
+        :written(if is_warm { :freezing } else { :frost }, part, :celsius),
+        :plain,
+        :time(span),
         :plain,
       )
       :hold(seconds) => :hold(seconds, :whole, :second)
@@ -572,4 +649,31 @@ test "it's the same program whichever scale the schedule is in" (
   })
 
   expect outcomes[0] == outcomes[1]
+}
+
+// Each move is a target and a time in minutes, which is always long enough for this kiln.
+fn given_times_in(scale: Scale, moves: [(Tenths, Tenths)]) -> Text {
+  var text = "kiln top {reading_in(scale, 2000)}\n", now = 200
+  text += "kiln heating {rise_in(scale, 2000)}/min\nkiln cooling {rise_in(scale, 2000)}/min\n"
+  text += "hold for 0s\n"
+  for (target, minutes) in moves {
+    verb = if target > now { "ramp" } else { "cool" }
+    text += "{verb} to {reading_in(scale, target)} in {minutes}min\n"
+    now = target
+  }
+
+  text
+}
+
+test "a step that's given a time ends at its target after that time, in either scale" (
+  moves: List<(Tenths, Tenths)>,
+) {
+  curve = schedule.run(given_times_in(:fahrenheit, moves)).curve
+  expect curve == schedule.run(given_times_in(:celsius, moves)).curve
+
+  for i, (target, minutes) in moves {
+    (from, to) = (curve.points[i + 1], curve.points[i + 2])
+    expect to.temperature == units.temperature(units.Number.units(target * 100_000), :celsius)
+    expect to.elapsed.microseconds - from.elapsed.microseconds == minutes * 60 * million
+  }
 }

@@ -47,6 +47,21 @@ test "$code" -eq 1
 test ! -s out
 grep -q '^ties.kiln:210003: the program needs 140000 segments' err
 
+# Each step is given a time of its own, and every other one goes nowhere.
+{
+  cat limits
+  awk 'BEGIN { for (i = 1; i < 140000; i += 4) {
+    print "ramp to 86F in 2min + " i "s"; print "cool to 30C in " i + 1 "s"
+    print "cool to 20C in 3min + " i + 2 "s"; print "ramp to 68F in " i + 3 "s"
+  } }'
+} > times.kiln
+
+# That's 1 + 2 + ... + 140000 seconds, and 35000 times five minutes.
+"$PROGRAM" times.kiln > out
+test "$(wc -l < out)" -eq 140002
+tail -n 1 out | grep -q '^2725158:20:00  *20.0  *68.0  ramp in 38:53:20 at 0°C/h (0°F/h)$'
+"$PROGRAM" --controller C --timed times.kiln | tail -n 1 | grep -q '^ *70000  38:56  20  38:53 '
+
 # Each step has a rate of its own, so an exact total of their times is very long.
 {
   printf 'kiln top 1300C\nkiln heating 200000C/h\nkiln cooling 200000C/h\n'
