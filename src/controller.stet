@@ -267,13 +267,18 @@ fn degree_at(curve: Curve, point: Size, scale: Scale) -> Int {
 fn whole_degree(temperature: Temperature, top: Temperature, scale: Scale) -> Int {
   coldest = -(scale.zero / scale.ticks_per_degree)
   hottest = (top.ticks - scale.zero).floor_div(scale.ticks_per_degree)
-  min(max(Int(nearest_degree(temperature.ticks - scale.zero, scale)), coldest), hottest)
+  min(max(nearest_degree(temperature.ticks - scale.zero, scale), coldest), hottest)
 }
 
 fn whole_rate(rate: Slope, limit: Rate, scale: Scale) -> Int {
-  // Half a degree is a whole number of ticks, so dropping part of one can't change what's nearest.
-  ticks_per_hour = i128(rate.ticks) * units.microseconds_per_hour / rate.microseconds
-  Int(min(nearest_degree(ticks_per_hour, scale), limit.ticks_per_hour / scale.ticks_per_degree))
+  spec exact = rounding.Ratio { ticks: rate.ticks, microseconds: rate.microseconds }
+  proved require rounding.is_within(exact, limit)
+  claim result == rounding.whole_rate(exact, limit, scale)
+  claim 0 <= result * rounding.degree(scale) <= limit.ticks_per_hour
+
+  degree = i128(scale.ticks_per_degree) * rate.microseconds
+  nearest = (i128(rate.ticks) * units.microseconds_per_hour).div_round(degree, :half_up) else never
+  Int(min(nearest, limit.ticks_per_hour / scale.ticks_per_degree))
 }
 
 fn fewest_minutes(degrees: Int, limit: Rate, scale: Scale) -> Int {
@@ -286,6 +291,6 @@ fn fewest_minutes(degrees: Int, limit: Rate, scale: Scale) -> Int {
 }
 
 // A half goes upward, even below zero.
-fn nearest_degree(ticks: i128, scale: Scale) -> i128 {
-  (ticks + scale.ticks_per_degree / 2).floor_div(scale.ticks_per_degree)
+fn nearest_degree(ticks: Int, scale: Scale) -> Int {
+  Int((i128(ticks) + scale.ticks_per_degree / 2).floor_div(scale.ticks_per_degree))
 }

@@ -74,6 +74,17 @@ spec fn keeps_to(limit: Rate, distance: Int, timing: Timing) -> Bool {
   }
 }
 
+// A step that keeps to a limit takes at least as long as the limit would.
+proof fn takes_long_enough(limit: Rate, distance: Int, timing: Timing) {
+  require distance >= 0, keeps_to(limit, distance, timing)
+
+  claim every taken: Int {
+    if is_time_for(distance, timing, taken) {
+      taken >= 0 and distance * 3_600_000_000 <= limit.ticks_per_hour * taken
+    }
+  }
+}
+
 pub type Refusal =
   | too_hot(asked: Temperature, top: Temperature)
   | heats_too_fast(asked: Slope, fastest: Rate)
@@ -153,12 +164,20 @@ pub fn Curve.add(edit self, step: Step) fails Refusal | TooLong {
     :hold(time) => (from.temperature, i128(time.microseconds))
   }
 
+  if step is :ramp(target, timing) {
+    proof takes_long_enough(@kiln.heating, target.ticks - from.temperature.ticks, timing)
+  } else if step is :cool(target, timing) {
+    proof takes_long_enough(@kiln.cooling, from.temperature.ticks - target.ticks, timing)
+  }
+
   elapsed = Int.of(from.elapsed.microseconds + microseconds) else fail TooLong {}
   @points.push(Point { elapsed: Time { microseconds: elapsed }, temperature })
   @steps.push(step)
 }
 
 fn Kiln.refusal(self, now: Temperature, step: Step) -> Refusal? {
+  claim (result is none) == is_allowed(self, now, step)
+
   match step {
     :ramp(target, _) if target.ticks > @top.ticks => :too_hot(target, @top)
     :ramp(target, _) if target.ticks < now.ticks => :ramps_down(target, now)
@@ -202,6 +221,10 @@ pub fn Timing.slope(self, ticks: Int) -> Slope {
 // In microseconds. It rounds up, so that a step at the kiln's limit isn't made steeper than that.
 fn Timing.time_to_cover(self, ticks: Int) -> i128 {
   require self is not :rate(rate) or rate.ticks_per_hour > 0
+  claim is_time_for(ticks, self, result)
+  claim every taken: Int {
+    if is_time_for(ticks, self, taken) { taken == result }
+  }
 
   match self {
     :rate(rate) =>

@@ -38,22 +38,29 @@ pub spec fn target_before(start: Int, segments: [Segment], index: Int) -> Int {
 
 // The nearest whole degree, or the next one inside the top and absolute zero. The top comes first.
 pub spec fn whole_degree(temperature: Temperature, top: Temperature, scale: Scale) -> Int {
+  claim if temperature.ticks <= top.ticks {
+    ticks_at(result, scale) <= top.ticks
+      and -degree(scale) < ticks_at(result, scale) - temperature.ticks < degree(scale)
+  }
+
   nearest =
     (2 * (temperature.ticks - ticks_at(0, scale)) + degree(scale)).floor_div(2 * degree(scale))
   inside = if ticks_at(nearest, scale) < 0 { nearest + 1 } else { nearest }
   if ticks_at(inside, scale) > top.ticks { inside - 1 } else { inside }
 }
 
-// A rate of `ticks` in every `hours` hours.
-spec data Ratio { ticks: Int, hours: Int }
+// A rate of so many ticks in so long.
+pub spec data Ratio { ticks: Int, microseconds: Int }
 
-spec fn hourly(rate: Rate) -> Ratio { Ratio { ticks: rate.ticks_per_hour, hours: 1 } }
+spec fn hourly(rate: Rate) -> Ratio {
+  Ratio { ticks: rate.ticks_per_hour, microseconds: 3_600_000_000 }
+}
 
 // The rate that the step was given, or else its distance divided by its time.
 spec fn rate_of(timing: Timing, curve: Curve, step: Int) -> Ratio {
   match timing {
     :rate(rate) => hourly(rate)
-    :time(time) => Ratio { ticks: distance(curve, step) * 3_600_000_000, hours: time.microseconds }
+    :time(time) => Ratio { ticks: distance(curve, step), microseconds: time.microseconds }
   }
 }
 
@@ -63,11 +70,25 @@ spec fn distance(curve: Curve, step: Int) -> Int {
   if rise < 0 { -rise } else { rise }
 }
 
+// It's from zero up to the limit.
+pub spec fn is_within(rate: Ratio, limit: Rate) -> Bool {
+  rate.microseconds > 0
+    and 0 <= rate.ticks * 3_600_000_000 <= limit.ticks_per_hour * rate.microseconds
+}
+
+// The rate is less than a degree per hour from this whole one.
+spec fn is_near(rate: Ratio, whole: Int, scale: Scale) -> Bool {
+  one = degree(scale) * rate.microseconds
+  (whole - 1) * one < rate.ticks * 3_600_000_000 < (whole + 1) * one
+}
+
 // The nearest whole rate, or the next one down if that passes the limit.
-spec fn whole_rate(rate: Ratio, limit: Rate, scale: Scale) -> Int {
-  if rate.hours <= 0 { return 0 }
-  one = degree(scale) * rate.hours
-  nearest = (2 * rate.ticks + one).floor_div(2 * one)
+pub spec fn whole_rate(rate: Ratio, limit: Rate, scale: Scale) -> Int {
+  claim if is_within(rate, limit) { result >= 0 and is_near(rate, result, scale) }
+
+  if rate.microseconds <= 0 { return 0 }
+  one = degree(scale) * rate.microseconds
+  nearest = (2 * rate.ticks * 3_600_000_000 + one).floor_div(2 * one)
   if nearest * degree(scale) > limit.ticks_per_hour { nearest - 1 } else { nearest }
 }
 
@@ -180,11 +201,9 @@ pub spec fn is_close(segment: Segment, curve: Curve, scale: Scale) -> Bool {
   one = degree(scale)
   -one < ticks_at(segment.target, scale) - end.temperature.ticks < one
     and match (step, segment.pace) {
-      (:ramp(_, timing), :per_hour(whole)) | (:cool(_, timing), :per_hour(whole)) => {
-        rate = rate_of(timing, curve, segment.step)
-        segment.target == degree_at(curve, segment.step, scale)
-          or (whole - 1) * one * rate.hours < rate.ticks < (whole + 1) * one * rate.hours
-      }
+      (:ramp(_, timing), :per_hour(whole)) | (:cool(_, timing), :per_hour(whole)) => segment.target
+          == degree_at(curve, segment.step, scale)
+        or is_near(rate_of(timing, curve, segment.step), whole, scale)
       else => true
     }
 }
