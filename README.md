@@ -65,8 +65,9 @@ Each ramp or cool begins a segment, and the holds that follow it are added toget
 on the same whole degree counts as a hold, and holds that open the firing make a segment of their
 own. Numbers go to the nearest degree or minute, unless that would break a limit: a top of `2350F` is
 1287 in Celsius, and not 1288. A rate that comes to 0 is rejected, but can be run with `--timed`.
-`Elapsed` is when each hold ends, if the kiln begins at the schedule's start. NOTES.md has the rules
-in full.
+A step that's given a time is rounded like any other, so `ramp to 600C in 6h` runs at 97°C/h and
+takes 5:59, unless the program is `--timed`. `Elapsed` is when each hold ends, if the kiln begins at
+the schedule's start. NOTES.md has the rules in full.
 
 ## The language
 
@@ -80,11 +81,19 @@ There's one statement on each line, and `#` begins a comment.
 | `let NAME = VALUE` | Names a value for the lines below. |
 | `start at TEMPERATURE` | Where the firing begins. Without it, that's 20°C. |
 | `ramp to TEMPERATURE at RATE` | Heats at a steady rate. |
+| `ramp to TEMPERATURE in TIME` | Heats steadily, and gets there after exactly that time. |
 | `hold for TIME` | Stays at the same temperature. |
 | `cool to TEMPERATURE at RATE` | Cools at a steady rate, which is written without a minus sign. |
+| `cool to TEMPERATURE in TIME` | Cools steadily, and gets there after exactly that time. |
 
 All three limits come first, once each, then `start` if there is one, and then at least one step.
 A `let` can go anywhere.
+
+A ramp or a cool has either a rate or a time, and the time has to be above zero. The rate is then the
+distance divided by the time, and has to keep to the kiln's limit like any other. If the target is
+the present temperature, the kiln stays there for that time. From 20°C, `ramp to 600C in 6h` gives:
+
+    6:00:00  600.0  1112.0  ramp in 6:00:00 at 96.7°C/h (174°F/h)
 
 | Kind of value | Examples |
 |-|-|
@@ -115,14 +124,15 @@ for, but not that it asks for the right ones. For every input:
 - **The kiln is safe.** A curve never goes above that top temperature, or heats or cools faster than
   those rates. That's before the table rounds it, so a row may show up to 0.05 degrees above the
   top, and a step may look up to a second shorter than it is.
-- **The times are right.** Each step ends at its target, after the time that it calls for, rounded
-  up to a microsecond.
-- **Rejections are exact.** A step is refused if it breaks a limit, goes the wrong way, has a rate
-  that isn't above zero or holds for a negative time. So is a limit, a start or a name that's given
-  twice, a limit on a rate that isn't above zero, a start that's above the top or after a step, and
-  a start or a step that comes before all three limits. The rejection has the number of the first
-  line that breaks one of those rules, can't be read, or makes the firing too long to count. Any
-  other schedule is accepted, if it has a step.
+- **The times are right.** Each step ends at its target. A hold, or a step that's given a time,
+  takes exactly that time. One that's given a rate takes the time that it calls for, rounded up to a
+  microsecond.
+- **Rejections are exact.** A step is refused if it breaks a limit, goes the wrong way, is a ramp
+  or a cool whose given rate or time isn't above zero, or holds for a negative time. So is a limit,
+  a start or a name that's given twice, a limit on a rate that isn't above zero, a start that's
+  above the top or after a step, and a start or a step that comes before all three limits. The
+  rejection has the number of the first line that breaks one of those rules, can't be read, or makes
+  the firing too long to count. Any other schedule is accepted, if it has a step.
 - **The scales agree.** Temperatures convert by F = 9/5 C + 32, and differences and rates by
   F = 9/5 C. An hour is 60 minutes, and a minute is 60 seconds. Converting a number only fails if
   it's a temperature below absolute zero, or is too large to hold, which no number within 100
@@ -135,10 +145,11 @@ for, but not that it asks for the right ones. For every input:
   cools faster than the kiln can. That's for the very numbers that are printed, rates or times.
 - **A program is that curve, in order.** Each step that reaches another whole degree begins a
   segment, and every other step is in a hold. Targets and rates are the nearest whole numbers that
-  keep inside the limits, and are within a degree, or a degree per hour, of those written. A hold is
-  its steps' total time to the nearest minute, give or take a microsecond for each step. So is a time
-  with `--timed`, unless the limit needs it longer, and then it's no longer than that needs. Opening
-  holds are only left out if they come to no minutes, to the same precision.
+  keep inside the limits, and are within a degree, or a degree per hour, of those written. For a
+  step that's given a time, that rate is its exact distance divided by the time. A hold is its steps'
+  total time to the nearest minute, give or take a microsecond for each step. So is a time with
+  `--timed`, unless the limit needs it longer, and then it's no longer than that needs. Opening holds
+  are only left out if they come to no minutes, to the same precision.
 - **A program is refused** only at the first segment that has a rate of 0 or that the controller has
   no room for, and for the room if it's both. The rejection has the number of the line that begins
   that segment. No program that has such a segment is printed.
@@ -155,19 +166,21 @@ Only tested:
 
 - Reading one line's words as a statement: its characters, keywords, numbers, units and comment,
   looking its names up, and which values are added or subtracted, in which order. So it's only
-  tested that `F` is read as Fahrenheit and `delta` as a difference, and that a well-written line
-  can be read, and isn't taken for a blank or for something else.
-- The words in a curve's last column, with their rates and hold times, and lining the columns up.
+  tested that `F` is read as Fahrenheit and `delta` as a difference, that a step has just one of
+  `at` and `in`, and that a well-written line can be read, and isn't taken for a blank or for
+  something else.
+- The words in a curve's last column, with their rates and times, and lining the columns up.
 - A program's headings and its `Elapsed` column, and which way a time goes when it's within those
   microseconds of half a minute.
-- That a whole schedule gives the same program when it's written in the other scale. Each value in
-  it is proved to convert alike.
+- That a whole schedule gives the same curve and program when it's written in the other scale. Each
+  value in it is proved to convert alike.
 - A rejection's message: the reason that it gives, and how it shows the line and its number.
 - The command line, and opening the file that it names.
 
 Generated schedules are compared with a plain model, from the text to the exact table, or to the
 rejected line and its reason. They vary the kiln, the order of its limits, the start, the names and
-the scales, and have values at a tie in the rounding and a millionth of a degree from a limit.
+the scales, and have values at a tie in the rounding and a millionth of a degree from a limit. Their
+steps are given rates or times, with some times a microsecond from the least that a limit allows.
 Their programs are compared with the model too, in both scales, with rates and with times. Every
 Unicode character is tried in a comment, and between two words. Scripts run the built program on
 140,000 steps, for a curve and for a program, and on parentheses that are 360,000 deep.
