@@ -114,66 +114,77 @@ limit of `1300C`. The table is rounded to a second and a tenth of a degree.
 
 ## What's proved and what's tested
 
-The proofs begin once a line's words have been read as a limit, a name, a start or a step, and they
-end at the cells of the table. They also cover each conversion and each sum that the reading asks
-for, but not that it asks for the right ones. For every input:
+The proofs begin after a line's words have been read, and end at the cells of the table. So in these
+rules, "the schedule" is what was read, and reading it correctly is only tested.
+
+Proved for every curve:
 
 - **Nothing drops out.** Every line is read, in order, with just the names that were given above it.
-  The curve has the limits that were declared, begins at the declared start or else at 20°C, and has
-  every step that was read, in order, and no other.
-- **The kiln is safe.** A curve never goes above that top temperature, or heats or cools faster than
-  those rates. That's before the table rounds it, so a row may show up to 0.05 degrees above the
-  top, and a step may look up to a second shorter than it is.
+  The curve has the schedule's limits, its start (or else 20°C) and all of its steps, in order, and
+  no others.
+- **The kiln is safe.** The curve never goes above the top temperature, or heats or cools faster than
+  the limits. That's before the table rounds it, so a temperature or a rate may show up to 0.05 above
+  its limit, and a step may look up to a second shorter than it is.
 - **The times are right.** Each step ends at its target. A hold, or a step that's given a time,
-  takes exactly that time. One that's given a rate takes the time that it calls for, rounded up to a
-  microsecond.
-- **Rejections are exact.** A step is refused if it breaks a limit, goes the wrong way, is a ramp
-  or a cool whose given rate or time isn't above zero, or holds for a negative time. So is a limit,
-  a start or a name that's given twice, a limit on a rate that isn't above zero, a start that's
-  above the top or after a step, and a start or a step that comes before all three limits. The
-  rejection has the number of the first line that breaks one of those rules, can't be read, or makes
-  the firing too long to count. Any other schedule is accepted, if it has a step.
+  takes exactly that time. One that's given a rate takes the time that the rate calls for, rounded up
+  to a microsecond.
+- **Rejections are exact.** A schedule that has a step is accepted unless it has one of these, and
+  then it's rejected at the first line that does:
+  - a line that can't be read
+  - a step that breaks a limit or goes the wrong way, or a start that's above the top
+  - a rate, or a time after `in`, that isn't above zero, or a hold for a negative time
+  - a limit, a start or a name that's given twice
+  - a start or a step before all three limits are given, or a start after a step
+  - a step that makes the firing too long to count
+
+Proved for each value and each sum:
+
 - **The scales agree.** Temperatures convert by F = 9/5 C + 32, and differences and rates by
-  F = 9/5 C. An hour is 60 minutes, and a minute is 60 seconds. Converting a number only fails if
-  it's a temperature below absolute zero, or is too large to hold, which no number within 100
-  million of zero is. An equal value in the other scale is accepted or refused alike.
-- **The kinds are kept apart.** Subtracting two temperatures gives their difference, and adding them
-  is an error. A temperature plus or minus a difference is a temperature, as is a difference plus a
-  temperature. Two differences, rates or times give another of their kind. Those sums are exact, and
-  only fail below absolute zero or if they're too large. Every other sum is an error.
-- **A program is safe too.** From its whole-degree start, it never goes above the top, or heats or
-  cools faster than the kiln can. That's for the very numbers that are printed, rates or times.
-- **A program is that curve, in order.** Each step that reaches another whole degree begins a
-  segment, and every other step is in a hold. Targets and rates are the nearest whole numbers that
-  keep inside the limits, and are within a degree, or a degree per hour, of those written. For a
-  step that's given a time, that rate is its exact distance divided by the time. A hold is its steps'
-  total time to the nearest minute, give or take a microsecond for each step. So is a time with
-  `--timed`, unless the limit needs it longer, and then it's no longer than that needs. Opening holds
-  are only left out if they come to no minutes, to the same precision.
-- **A program is refused** only at the first segment that has a rate of 0 or that the controller has
-  no room for, and for the room if it's both. The rejection has the number of the line that begins
-  that segment. No program that has such a segment is printed.
-- **What's printed is that curve, or its program.** Nothing is printed until the whole input has been
-  accepted, and then one table is written once. A curve's has a row for the start and for each
-  step's end, in order, with the time to the nearest second and the temperature to the nearest tenth
-  in both scales. A program's has a row for each segment, in order, with its number, its rate or
-  time, its target and its hold. The exit code is then 0, or 3 if the write failed. A rejection
-  prints a message, and exits with 1. Nothing exits with 0 but a table that was written, or the help.
-- **No schedule causes a panic** while it's run, or while its program, its table or its message is
+  F = 9/5 C. An hour is 60 minutes, and a minute is 60 seconds. Converting only fails for a
+  temperature below absolute zero, or a number that's too large (100 million never is), and it makes
+  no difference which scale that's written in.
+- **Sums keep the kinds apart.** Subtracting two temperatures gives a difference, and adding them is
+  an error. The other sums that are listed under "The language" give the right kind, as does a
+  difference plus a temperature, and any other is an error. Sums are exact, and an allowed one only
+  fails if it's below absolute zero or too large.
+
+Proved for every controller's program:
+
+- **It's safe too.** Run as printed, from the start in whole degrees, it never goes above the top, or
+  heats or cools faster than the limits.
+- **It follows the curve, in order.** Each step that reaches another whole degree begins a segment,
+  and every other step is part of a hold. Opening holds are only left out if they come to 0:00.
+- **Its targets and rates are the nearest whole numbers** that keep inside the limits, and are within
+  a degree, or a degree per hour, of the curve's. That doesn't keep a step's time, even one that was
+  given with `in`: cooling by 50°C in 100 hours is printed as 1°C/h, which takes 50 hours. To keep
+  the time, use `--timed`.
+- **Its times are the nearest minute,** give or take a microsecond for each step. That's each hold,
+  and with `--timed` each ramp or cool, which is only made longer as far as a limit needs.
+- **It's refused just when a segment doesn't fit,** because the controller has no room for it or its
+  rate is 0. The rejection names the line that begins the first such segment.
+
+Proved for every run:
+
+- **What's printed is that curve, or that program.** One table is written, once the whole schedule
+  has been accepted. A curve's has a row for the start and for each step, in order, with the time to
+  the nearest second and the temperature to the nearest tenth in both scales. A program's has a row
+  for each segment, in order, with its number, its rate or time, its target and its hold.
+- **The exit code says what happened.** It's 0 only for a table that was written, or for the help.
+  It's 3 if the write failed, and 1, with a message, for a rejection.
+- **No schedule causes a crash** while it's run, or while its program, its table or its message is
   made. That doesn't cover running out of memory.
 
 Only tested:
 
-- Reading one line's words as a statement: its characters, keywords, numbers, units and comment,
-  looking its names up, and which values are added or subtracted, in which order. So it's only
-  tested that `F` is read as Fahrenheit and `delta` as a difference, that a step has just one of
-  `at` and `in`, and that a well-written line can be read, and isn't taken for a blank or for
-  something else.
-- The words in a curve's last column, with their rates and times, and lining the columns up.
-- A program's headings and its `Elapsed` column, and which way a time goes when it's within those
-  microseconds of half a minute.
-- That a whole schedule gives the same curve and program when it's written in the other scale. Each
-  value in it is proved to convert alike.
+- Reading a line: its characters, keywords, numbers, units, names and comment, and which values it
+  adds or subtracts. So it's only tested that a well-written line is accepted and means what it says,
+  such as that `F` is Fahrenheit, `delta` is a difference and `1h 30min` is 90 minutes.
+- That a value of the wrong kind is rejected, such as a difference for a target or a rate after `in`,
+  and so is a step with both `at` and `in`.
+- That a whole schedule gives the same curve and program when it's written in the other scale.
+- A curve's last column, with its rates and times, and lining the columns up.
+- A program's headings, including the scale that they name, and its `Elapsed` column.
+- Which way a program rounds a time that's within those microseconds of half a minute.
 - A rejection's message: the reason that it gives, and how it shows the line and its number.
 - The command line, and opening the file that it names.
 
