@@ -1,5 +1,5 @@
 // These tests run the real main on a simulated machine.
-import server/scenarios { CommandResult, run_command, start_command }
+import server/scenarios { CommandResult, run_command, start_command, write_file }
 
 const glaze: [u8] = embed "../examples/glaze.kiln"
 
@@ -377,5 +377,95 @@ test "a time of zero, or a rate after `in`, is rejected at its line" with scenar
   with_tool(() => {
     expect run_command("-", input: limits + "ramp to 600C in 6h\n{steps}\n")
       == CommandResult { exit_code: 1, stderr: message }
+  })
+}
+
+const use_timed = "; if the controller takes a time for each ramp, use `--timed`"
+const anneal = limits + "start at 516C\ncool to 466C in 100h\n"
+
+test "a step that the controller takes in half the time gets a warning" with scenarios {
+  table = """
+    Segment  °C/h   °C  Hold  Elapsed
+          1     1  466  0:00    50:00
+
+    """
+  warning = "anneal.kiln:5: warning: this step takes 100:00 in the schedule, "
+    + "but 50:00 on the controller{use_timed}\n"
+    + "  5 | cool to 466C in 100h\n"
+  with_tool(() => {
+    write_file("anneal.kiln", anneal)
+    expect run_command("--controller C anneal.kiln")
+      == CommandResult { stdout: table, stderr: warning }
+  })
+}
+
+test "a short step that becomes an hour gets a warning, and a hold doesn't" with scenarios {
+  input = limits + """
+    start at 1222.3C
+    ramp to 1222.4C in 20min
+    ramp to 1222.6C in 10min
+    hold for 10h
+    """
+  table = """
+    Segment  °C/h    °C   Hold  Elapsed
+          1   300  1222   0:20     0:20
+          2     1  1223  10:00    11:20
+
+    """
+  warning = "<stdin>:6: warning: this step takes 0:10 in the schedule, "
+    + "but 1:00 on the controller{use_timed}\n"
+    + "  6 | ramp to 1222.6C in 10min\n"
+  with_tool(() => {
+    expect run_command("--controller C -", input: input)
+      == CommandResult { stdout: table, stderr: warning }
+  })
+}
+
+test "a step that's off by exactly a tenth, or five minutes, gets no warning" with scenarios {
+  input = limits + """
+    start at 516C
+    cool to 471C in 50h
+    cool to 426C in 50h 1min
+    ramp to 426.8C in 25min
+    ramp to 427.6C at 2C/h
+    """
+  table = """
+    Segment  °C/h   °C  Hold  Elapsed
+          1     1  471  0:00    45:00
+          2     1  426  0:00    90:00
+          3     2  427  0:00    90:30
+          4     2  428  0:00    91:00
+
+    """
+  warnings = "<stdin>:6: warning: this step takes 50:01 in the schedule, "
+    + "but 45:00 on the controller{use_timed}\n"
+    + "  6 | cool to 426C in 50h 1min\n"
+    + "<stdin>:8: warning: this step takes 0:24 in the schedule, "
+    + "but 0:30 on the controller{use_timed}\n"
+    + "  8 | ramp to 427.6C at 2C/h\n"
+  with_tool(() => {
+    expect run_command("--controller C -", input: input)
+      == CommandResult { stdout: table, stderr: warnings }
+  })
+}
+
+test "a timed step that a limit makes much longer gets a warning too" with scenarios {
+  input = limits.replace("300C/h", "3C/h") + "start at 20.49C\nramp to 20.5C at 3C/h\t# nudge"
+  warning = "<stdin>:5: warning: this step takes 0:00 in the schedule, but 0:20 on the controller\n"
+    + "  5 | ramp to 20.5C at 3C/h # nudge\n"
+  with_tool(() => {
+    warned = run_command("--controller C --timed -", input: input)
+    expect warned.exit_code == 0 and warned.stderr == warning
+  })
+}
+
+test "a curve, a rejection or a program that keeps the time has no warning" with scenarios {
+  with_tool(() => {
+    accepted = run_command(each("-", "--controller C --timed -"), input: anneal)
+    expect accepted.exit_code == 0 and accepted.stderr == ""
+
+    last = each("cool to 400C at 0.4C/h", "cool to 500C in 1h")
+    rejected = run_command("--controller C -", input: anneal + last)
+    expect rejected.exit_code == 1 and not rejected.stderr.contains("warning")
   })
 }
