@@ -2,7 +2,9 @@
 // shares no code with the program. The model holds every temperature and rate in ten-millionths of
 // a degree Fahrenheit, in which six places of Celsius are exact too.
 import big { Integer }
+import server/scenarios { CommandResult, run_command }
 import ./controller { Controller, Program }
+import ./main
 import ./report
 import ./schedule
 import ./units
@@ -489,14 +491,27 @@ fn Model.groups(self, scale: Scale) -> List<Group> {
   groups.filter(group => group.lead is not none or summed_minutes(group.holds) > 0)
 }
 
-fn Model.program_text(self, scale: Scale, is_timed: Bool, capacity: Int?) -> Text fails Fault {
+// Both are in minutes.
+fn is_far(its: Int, mine: Int) -> Bool {
+  slack = max(5, mine / 10)
+  not (mine - slack <= its <= mine + slack)
+}
+
+fn both_times(its: Int, mine: Int) -> Text {
+  "takes {minutes_text(mine)} in the schedule, but {minutes_text(its)} on the controller"
+}
+
+fn Model.quoted(self, line_number: Int) -> Text { "  {line_number} | {@lines[line_number - 1]}\n" }
+
+// What the command writes for this schedule on standard input.
+fn Model.program(self, scale: Scale, is_timed: Bool, capacity: Int?) -> CommandResult fails Fault {
   one = scale.millionth * million
   degrees = "°{scale.letter}"
   var rows: List<List<Text>> = [["Segment", "{degrees}/h", degrees, "Hold", "Elapsed"]]
   if is_timed { rows[0][1] = "Ramp" }
 
   groups = @groups(scale)
-  var now = @whole_degree(@steps[0].from, scale), times = List<(Int, Int)>()
+  var now = @whole_degree(@steps[0].from, scale), times = List<(Int, Int)>(), stderr = ""
   for index, Group { line_number, lead, holds } in groups {
     if capacity is some(most) and index + 1 > most {
       fail Fault { line_number, reasons: ["needs {groups.size} segments"] }
@@ -527,6 +542,19 @@ fn Model.program_text(self, scale: Scale, is_timed: Bool, capacity: Int?) -> Tex
       "{rate}"
     }
 
+    if lead is some(step) {
+      its = summed_minutes(times.last_items(1))
+      mine = summed_minutes([(step.length, step.per_hour)])
+      if is_far(its, mine) {
+        stderr += "<stdin>:{line_number}: warning: this step {both_times(its, mine)}"
+        if not is_timed {
+          stderr += "; if the controller takes a time for each ramp, use `--timed`"
+        }
+
+        stderr += "\n{@quoted(line_number)}"
+      }
+    }
+
     hold = summed_minutes(holds)
     times.push((hold, 60))
     end = summed_minutes(times)
@@ -535,40 +563,40 @@ fn Model.program_text(self, scale: Scale, is_timed: Bool, capacity: Int?) -> Tex
   }
 
   widths = List.filled_by(5, column => rows.map(row => row[column].char_count()).max() else 0)
-  rows.map(row => List.filled_by(5, at => row[at].pad_start(widths[at])).join("  ") + "\n").join("")
+  lines = rows.map(row => List.filled_by(5, at => row[at].pad_start(widths[at])).join("  ") + "\n")
+  CommandResult { stdout: lines.join(""), stderr }
 }
 
-fn printed_program(source: Str, wanted: Controller) -> Text {
-  accepted = schedule.run(source)
-  program = Program.new(accepted.curve, wanted) catch misfit {
-    fail accepted.step_lines[misfit.step].rejection(misfit.message())
-  }
-
-  report.program_table(program)
+fn run_program(source: Str, scale: Scale, is_timed: Bool, capacity: Int?) -> CommandResult {
+  var command = "- --controller {scale.letter}", ran = CommandResult {}
+  if is_timed { command += " --timed" }
+  if capacity is some(most) { command += " --segments {most}" }
+  scenarios.run(main.main, autostart: false, () => { ran = run_command(command, input: source) })
+  ran
 }
 
 type FewSegments = Int where 1 <= it <= 6
 
 fn expect_program_agreement(model: Model, capacity: FewSegments?) {
-  (scale, its_scale) = each((Scale.celsius, units.Scale.celsius), (:fahrenheit, :fahrenheit))
-  wanted = Controller { scale: its_scale, is_timed: each(false, true), capacity }
-  source = model.lines.join("\n")
-  table = model.program_text(scale, wanted.is_timed, capacity) catch fault {
-    expect printed_program(source, wanted) fails :at_line(number, line, message)
-      and number == fault.line_number
-      and line == model.lines[number - 1]
+  (scale, is_timed) = (each(Scale.all), each(false, true))
+  ran = run_program(model.lines.join("\n"), scale, is_timed, capacity)
+  expected = model.program(scale, is_timed, capacity) catch fault {
+    (message, rest) = ran.stderr.cut('\n')
+    expect ran.exit_code == 1 and ran.stdout == ""
+    expect message.starts_with("<stdin>:{fault.line_number}: ")
       and message.contains(fault.reasons[0])
+      and rest == model.quoted(fault.line_number)
     return
   }
 
-  expect printed_program(source, wanted) == table
+  expect ran == expected
 }
 
 test "a valid schedule gives the model's program, or its first segment that won't do" (
   opening: Opening,
   moves: List<Move>,
   capacity: FewSegments?,
-) {
+) with scenarios {
   model = without_bad_lines(opening.moves() + moves)
   if not model.steps.is_empty() { expect_program_agreement(model, capacity) }
 }
@@ -579,7 +607,8 @@ type SmallStep =
   | toward_in(is_warm: Bool, Fraction, Span)
   | hold(seconds: i8)
 
-test "small steps give the model's program" (steps: List<SmallStep>, capacity: FewSegments?) {
+test "small steps give the model's program" (steps: List<SmallStep>, capacity: FewSegments?)
+    with scenarios {
   var moves: List<Move> = [
     :top(:written(:freezing, :half, :celsius), :plain),
     :heating(:written(:heating, :half, :celsius, :hour), :plain),
