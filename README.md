@@ -69,6 +69,21 @@ A step that's given a time is rounded like any other, so `ramp to 600C in 6h` ru
 takes 5:59, unless the program is `--timed`. `Elapsed` is when each hold ends, if the kiln begins at
 the schedule's start. NOTES.md has the rules in full.
 
+### Warnings
+
+Whole numbers can change a step's time greatly. From 516°C, `cool to 466C in 100h` runs at 1°C/h:
+
+    anneal.kiln:5: warning: this step takes 100:00 in the schedule, but 50:00 on the controller; if the controller takes a time for each ramp, use `--timed`
+      5 | cool to 466C in 100h
+
+With both times taken to the nearest minute, the controller's is *far* from the schedule's if they
+differ by more than five minutes, and also by more than a tenth of the schedule's. Each ramp or cool
+whose time is far gets a warning, whether it has `at` or `in`, and with or without `--timed`. Holds
+aren't counted, and nor is a step that counts as one. Smaller changes get no warning.
+
+Warnings go to standard error, after the table, in the order of their lines, and the exit code is
+still 0. A curve or a rejection never comes with one.
+
 ## The language
 
 There's one statement on each line, and `#` begins a comment.

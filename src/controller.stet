@@ -46,6 +46,8 @@ pub type Program {
 pub data Misfit { step: Size, reason: Reason }
 pub type Reason = too_many(needed: Size, Capacity) | too_slow(Slope, Scale)
 
+pub const use_timed = "if the controller takes a time for each ramp, use `--timed`"
+
 pub fn Misfit.message(self) -> Text {
   claim never panics
 
@@ -53,7 +55,7 @@ pub fn Misfit.message(self) -> Text {
     :too_many(needed, capacity) =>
       "the program needs {needed} segments, but the controller only holds {capacity}"
     :too_slow(rate, scale) => "this segment's rate of {show.rate(rate)} comes to 0 in whole "
-      + "°{scale.letter}/h; if the controller takes a time for each ramp, use `--timed`"
+      + "°{scale.letter}/h; {use_timed}"
   }
 }
 
@@ -113,19 +115,31 @@ pub fn Program.elapsed(self) -> List<i128> {
   claim never panics
   claim result.size == @segments.size and every minutes in result { minutes >= 0 }
 
-  var total = Total.new(), now = @start, ends = List<i128>()
-  for segment in @segments {
-    total.add(match segment.pace {
-      :per_hour(rate) => Hours { numerator: (segment.target - now).abs(), denominator: rate }
-      :minutes(minutes) => Hours { numerator: minutes, denominator: 60 }
-    })
-
+  var total = Total.new(), ends = List<i128>()
+  for index, segment in @segments {
+    total.add(@travel_time(index))
     total.add(Hours { numerator: segment.hold, denominator: 60 })
     ends.push(total.nearest_minute())
-    now = segment.target
   }
 
   ends
+}
+
+// How long a segment's numbers take to reach its target.
+pub fn Program.travel_time(self, index: Size) -> Hours {
+  proved require index < @segments.size
+
+  match @segments[index].pace {
+    :per_hour(rate) => Hours { numerator: @rise(index).abs(), denominator: rate }
+    :minutes(minutes) => Hours { numerator: minutes, denominator: 60 }
+  }
+}
+
+// How many degrees a segment goes up. That's only 0 for opening holds.
+pub fn Program.rise(self, index: Size) -> Int {
+  proved require index < @segments.size
+
+  @segments[index].target - if index == 0 { @start } else { @segments[index - 1].target }
 }
 
 fn segments_of(curve: Curve, controller: Controller) -> List<Segment> {
@@ -238,7 +252,7 @@ fn minutes_for(curve: Curve, from: Size, to: Size) -> Int {
   Int(total.nearest_minute())
 }
 
-fn exact_time(curve: Curve, step: Size) -> Hours {
+pub fn exact_time(curve: Curve, step: Size) -> Hours {
   proved require step < curve.steps.size
   spec taken = rounding.microseconds_for(curve, step, step + 1)
   claim (taken - 1) * 1_000_000_000

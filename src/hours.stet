@@ -9,6 +9,11 @@ const femtoseconds_per_minute = 60_000_000_000_000_000
 
 pub data Hours { numerator: Int, denominator: Int } where numerator >= 0, denominator > 0
 
+// A half goes upward.
+pub fn Hours.nearest_minute(self) -> i128 {
+  (i128(@numerator) * 60).div_round(@denominator, :half_up) else never
+}
+
 pub type Total {
   pub readonly terms: List<Hours> = [],
   whole_hours: i128 = 0,

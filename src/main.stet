@@ -8,6 +8,7 @@ import ./controller { Controller, Program }
 import ./literal
 import ./report
 import ./schedule
+import ./strays
 
 // Checks a kiln firing schedule, and prints its curve as elapsed times and temperatures.
 data Options {
@@ -100,13 +101,27 @@ fn main() -> u8 {
     return reject(file, accepted.step_lines[misfit.step].rejection(misfit.message()))
   }
 
-  print("program", report.program_table(program))
+  exit_code = print("program", report.program_table(program))
+  if exit_code == 0 { warn(file, accepted, program) }
+  exit_code
+}
+
+fn warn(file: cli.FileOrDash, accepted: schedule.Schedule, program: Program) {
+  proved require every segment in program.segments { segment.step < accepted.curve.steps.size }
+
+  is_timed = program.controller.is_timed
+  for stray in strays.find(accepted.curve, program) {
+    io.print_error(report.warning_message(name_of(file), stray, accepted.step_lines, is_timed))
+  }
 }
 
 fn reject(file: cli.FileOrDash, rejection: schedule.Rejection) -> u8 {
-  file_name = if file.path() is none { "<stdin>" } else { file.text() }
-  io.print_error(report.rejection_message(file_name, rejection))
+  io.print_error(report.rejection_message(name_of(file), rejection))
   1
+}
+
+fn name_of(file: cli.FileOrDash) -> Text {
+  if file.path() is none { "<stdin>" } else { file.text() }
 }
 
 fn print(noun: Literal, table: Str) -> u8 {

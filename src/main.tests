@@ -459,6 +459,15 @@ test "a timed step that a limit makes much longer gets a warning too" with scena
   })
 }
 
+test "a program that can't be written has no warning" with scenarios {
+  with_tool(() => {
+    write_file("anneal.kiln", anneal)
+    process = start_command("--controller C anneal.kiln")
+    process.close_output()
+    expect process.wait_for_exit(1m) == 3 and not process.stderr().contains("warning")
+  })
+}
+
 test "a curve, a rejection or a program that keeps the time has no warning" with scenarios {
   with_tool(() => {
     accepted = run_command(each("-", "--controller C --timed -"), input: anneal)

@@ -1,10 +1,11 @@
-// The text that the command prints, for a curve, a controller's program or a rejection.
+// The text that the command prints, for a curve, a controller's program, a warning or a rejection.
 import printf
 import unicode
 import ./controller { Program }
 import ./firing { Curve, Point, Timing }
-import ./schedule { Rejection }
+import ./schedule { Line, Rejection }
 import ./show
+import ./strays { Stray }
 
 // Each row is the moment when its step ends.
 pub fn curve_table(curve: Curve) -> Text {
@@ -94,11 +95,30 @@ pub fn program_table(program: Program) -> Text {
 pub fn rejection_message(file_name: Str, rejection: Rejection) -> Text {
   claim never panics
 
-  lines: List<Text> = match rejection {
-    :at_line(number, line, message) => ["{file_name}:{number}: {message}", "  {number} | {line}"]
-    :no_steps => ["{file_name}: the schedule has no `ramp`, `hold` or `cool` step"]
+  match rejection {
+    :at_line(number, line, message) => at_line(file_name, number, line, message)
+    :no_steps => harmless("{file_name}: the schedule has no `ramp`, `hold` or `cool` step")
   }
-
-  // Schedules come from other people, so nothing that's quoted from one may act on the terminal.
-  lines.map(line => printf.replace_control_chars(line.replace("\t", " "))).join("\n")
 }
+
+pub fn warning_message(file_name: Str, stray: Stray, step_lines: [Line], is_timed: Bool) -> Text {
+  proved require stray.step < step_lines.size
+  claim never panics
+
+  line = step_lines[stray.step]
+  advice = if is_timed { "" } else { "; {controller.use_timed}" }
+  message = "warning: this step takes {both_times(stray.times)}{advice}"
+  at_line(file_name, line.number, line.text.utf8_lossy(), message)
+}
+
+fn both_times(times: strays.Times) -> Text {
+  "{show.hours_and_minutes(times.written)} in the schedule, "
+    + "but {show.hours_and_minutes(times.printed)} on the controller"
+}
+
+fn at_line(file_name: Str, number: Int, line: Str, message: Str) -> Text {
+  harmless("{file_name}:{number}: {message}") + "\n" + harmless("  {number} | {line}")
+}
+
+// Schedules come from other people, so nothing that's quoted from one may act on the terminal.
+fn harmless(line: Str) -> Text { printf.replace_control_chars(line.replace("\t", " ")) }

@@ -34,6 +34,11 @@ expect_exit 1 "$PROGRAM" hidden.kiln
 expect_text err 'hidden.kiln:4: this line has a stray line break'
 test ! -s out
 
+# On a terminal, a warning comes below the table.
+{ cat limits; printf 'start at 516C\ncool to 466C in 100h\n'; } > anneal.kiln
+"$PROGRAM" --controller C anneal.kiln > out 2>&1
+sed -n 3p out | grep -q '^anneal.kiln:5: warning: '
+
 expect_exit 2 "$PROGRAM" missing
 expect_text err 'no such file or folder'
 
