@@ -478,3 +478,54 @@ test "a curve, a rejection or a program that keeps the time has no warning" with
     expect rejected.exit_code == 1 and not rejected.stderr.contains("warning")
   })
 }
+
+// From 20°C, by one degree in 20 seconds at each step.
+fn short_steps(count: Size) -> Text {
+  limits + List.filled_by(count, i => "ramp to {21 + i}C in 20s\n").join("")
+}
+
+test "short steps that triple a firing get one warning, with no line" with scenarios {
+  table = """
+    Segment  Ramp  °C  Hold  Elapsed
+          1  0:01  21  0:00     0:01
+          2  0:01  22  0:00     0:02
+          3  0:01  23  0:00     0:03
+          4  0:01  24  0:00     0:04
+          5  0:01  25  0:00     0:05
+          6  0:01  26  0:00     0:06
+          7  0:01  27  0:00     0:07
+          8  0:01  28  0:00     0:08
+          9  0:01  29  0:00     0:09
+         10  0:01  30  0:00     0:10
+
+    """
+  warning = "log.kiln: warning: the whole firing takes 0:03 in the schedule, "
+    + "but 0:10 on the controller\n"
+  with_tool(() => {
+    write_file("log.kiln", short_steps(10))
+    expect run_command("--controller C --timed log.kiln")
+      == CommandResult { stdout: table, stderr: warning }
+
+    expect run_command("--controller C --timed -", input: short_steps(580)).stderr
+      .ends_with("takes 3:13 in the schedule, but 9:40 on the controller\n")
+  })
+}
+
+test "the whole firing's time has its holds, and is rounded once" with scenarios {
+  // The steps take 6:40 in the schedule, and 20 minutes on the controller.
+  (holds, times) = each(
+    ("hold for 2h 3min", ""),
+    ("hold for 2h 2min", "2:09 in the schedule, but 2:22"),
+    ("hold for 2h 2min 50s", ""),
+    // With the sevenths of a minute, this is a hair under 2:09:30, which the curve rounds up to.
+    (
+      "hold for 2h 2min 20s\nramp to 40.1C at 84C/h\ncool to 39.5C at 84.000001C/h",
+      "2:09 in the schedule, but 2:23",
+    ),
+  )
+  warning = "<stdin>: warning: the whole firing takes {times} on the controller\n"
+  with_tool(() => {
+    ran = run_command("--controller C --timed -", input: short_steps(20) + holds)
+    expect ran.exit_code == 0 and ran.stderr == if times == "" { "" } else { warning }
+  })
+}
