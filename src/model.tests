@@ -562,6 +562,12 @@ fn Model.program(self, scale: Scale, is_timed: Bool, capacity: Int?) -> CommandR
     now = target
   }
 
+  its_total = summed_minutes(times)
+  my_total = summed_minutes(@steps.map(step => (step.length, step.per_hour)))
+  if stderr == "" and is_far(its_total, my_total) {
+    stderr = "<stdin>: warning: the whole firing {both_times(its_total, my_total)}\n"
+  }
+
   widths = List.filled_by(5, column => rows.map(row => row[column].char_count()).max() else 0)
   lines = rows.map(row => List.filled_by(5, at => row[at].pad_start(widths[at])).join("  ") + "\n")
   CommandResult { stdout: lines.join(""), stderr }
@@ -635,6 +641,28 @@ test "small steps give the model's program" (steps: List<SmallStep>, capacity: F
   }
 
   expect_program_agreement(without_bad_lines(moves), capacity)
+}
+
+// In such a firing no step is far out by itself, but together they may be.
+data ShortStep { target: Fraction, seconds: Seconds, hold: Seconds? }
+type Seconds = Int where 18 <= it <= 100
+type Rounds = Int where 1 <= it <= 20
+
+test "many short steps give the model's program" (there: ShortStep, back: ShortStep, rounds: Rounds)
+    with scenarios {
+  var model = Model {}
+  model.add(:top(:written(:top, :whole, :celsius), :plain))
+  model.add(:heating(:written(:heating, :whole, :celsius, :hour), :plain))
+  model.add(:cooling(:written(:cooling, :whole, :celsius, :hour), :plain))
+  for _ in 0..rounds {
+    for step in [there, back] {
+      time: Timing = :time(:written(i8(step.seconds), :whole, :second))
+      model.add(:toward(:written(:room, step.target, :celsius), :plain, time, :plain))
+      if step.hold is some(seconds) { model.add(:hold(i8(seconds), :whole, :second)) }
+    }
+  }
+
+  expect_program_agreement(model, none)
 }
 
 type Tenths = Int where 1 <= it <= 2000
