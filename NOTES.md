@@ -23,8 +23,8 @@ None.
    printed rate within a degree per hour, and no hold is lost beyond the rounding to a minute.
 9. It's the same program whichever scale I wrote the schedule in.
 10. A schedule that was accepted before steps could be given a time still gives what it gave then.
-11. If a printed program's time for a ramp or a cool is far from mine, I'm warned, and otherwise I'm
-    not.
+11. If a printed program's time for a ramp, a cool or the whole firing is far from mine, I'm warned,
+    and otherwise I'm not.
 
 ## Other rules
 - All three limits are required, so that a forgotten line can't turn a check off.
@@ -92,4 +92,6 @@ None.
   whole-degree start, to the nearest minute. With no segments, the headings are printed alone.
 - A warning compares a step's own time with its segment's, each worked out exactly and rounded once.
   So the segment's may be a minute from what two rows of `Elapsed` suggest.
+- The whole firing's time is added exactly too. Its warning doesn't suggest `--timed`, which can make
+  short steps worse.
 - If the table couldn't be written, there's no warning.

@@ -79,7 +79,16 @@ Whole numbers can change a step's time greatly. From 516°C, `cool to 466C in 10
 With both times taken to the nearest minute, the controller's is *far* from the schedule's if they
 differ by more than five minutes, and also by more than a tenth of the schedule's. Each ramp or cool
 whose time is far gets a warning, whether it has `at` or `in`, and with or without `--timed`. Holds
-aren't counted, and nor is a step that counts as one. Smaller changes get no warning.
+aren't counted, and nor is a step that counts as one.
+
+If no step gets a warning, the last `Elapsed` is compared with the whole curve's time in the same way.
+Smaller changes get no warning, so a step of 50 hours can run in 45 without one.
+
+`--timed` keeps a step's time only to the nearest minute. It can't keep a time that's under a minute,
+or one in which the kiln couldn't get from one whole degree to the other, and those changes add up.
+Going from 20°C to 600°C by one degree `in 20s` at each step gives:
+
+    log.kiln: warning: the whole firing takes 3:13 in the schedule, but 9:40 on the controller
 
 Warnings go to standard error, after the table, in the order of their lines, and the exit code is
 still 0. A curve or a rejection never comes with one.
@@ -171,8 +180,8 @@ Proved for every controller's program:
   and every other step is part of a hold. Opening holds are only left out if they come to 0:00.
 - **Its targets and rates are the nearest whole numbers** that keep inside the limits, and are within
   a degree, or a degree per hour, of the curve's. That doesn't keep a step's time, even one that was
-  given with `in`: cooling by 50°C in 100 hours is printed as 1°C/h, which takes 50 hours. To keep
-  the time, use `--timed`.
+  given with `in`: cooling by 50°C in 100 hours is printed as 1°C/h, which takes 50 hours. `--timed`
+  comes closer, within the limits that are given under "Warnings".
 - **Its times are the nearest minute,** give or take a microsecond for each step. That's each hold,
   and with `--timed` each ramp or cool, which is only made longer as far as a limit needs.
 - **It's refused just when a segment doesn't fit,** because the controller has no room for it or its

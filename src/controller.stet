@@ -233,7 +233,7 @@ fn written_rate(curve: Curve, step: Size, scale: Scale) -> Slope {
 }
 
 // How long the steps in `from..to` take. The curve's own times won't do, as they're rounded up.
-fn minutes_for(curve: Curve, from: Size, to: Size) -> Int {
+pub fn minutes_for(curve: Curve, from: Size, to: Size) -> Int {
   proved require from <= to <= curve.steps.size
   claim never panics
   claim rounding.is_nearest_minute(result, curve, from, to)

@@ -511,6 +511,14 @@ test "short steps that triple a firing get one warning, with no line" with scena
   })
 }
 
+test "the whole firing gets no warning if a step has one" with scenarios {
+  input = short_steps(20) + "ramp to 40.4C in 1min\nramp to 40.6C in 2min"
+  with_tool(() => {
+    warnings = run_command("--controller C -", input: input).stderr.lines()
+    expect warnings.size == 2 and warnings[0].starts_with("<stdin>:25: warning: this step ")
+  })
+}
+
 test "the whole firing's time has its holds, and is rounded once" with scenarios {
   // The steps take 6:40 in the schedule, and 20 minutes on the controller.
   (holds, times) = each(

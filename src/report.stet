@@ -102,13 +102,18 @@ pub fn rejection_message(file_name: Str, rejection: Rejection) -> Text {
 }
 
 pub fn warning_message(file_name: Str, stray: Stray, step_lines: [Line], is_timed: Bool) -> Text {
-  proved require stray.step < step_lines.size
+  proved require stray is not :step(index, _) or index < step_lines.size
   claim never panics
 
-  line = step_lines[stray.step]
-  advice = if is_timed { "" } else { "; {controller.use_timed}" }
-  message = "warning: this step takes {both_times(stray.times)}{advice}"
-  at_line(file_name, line.number, line.text.utf8_lossy(), message)
+  match stray {
+    :step(index, times) => {
+      line = step_lines[index]
+      advice = if is_timed { "" } else { "; {controller.use_timed}" }
+      message = "warning: this step takes {both_times(times)}{advice}"
+      at_line(file_name, line.number, line.text.utf8_lossy(), message)
+    }
+    :firing(times) => harmless("{file_name}: warning: the whole firing takes {both_times(times)}")
+  }
 }
 
 fn both_times(times: strays.Times) -> Text {
