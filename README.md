@@ -186,6 +186,11 @@ Proved for every controller's program:
   and with `--timed` each ramp or cool, which is only made longer as far as a limit needs.
 - **It's refused just when a segment doesn't fit,** because the controller has no room for it or its
   rate is 0. The rejection names the line that begins the first such segment.
+- **A step gets a warning just when its time is far out.** That's each segment that changes the
+  temperature, once and in order, and its warning is made from both times to the nearest minute.
+- **If none does, the whole firing gets one just when the last `Elapsed` is far** from the curve's
+  time, which is the nearest minute, give or take a microsecond for each step. Working out `Elapsed`
+  is only tested.
 
 Proved for every run:
 
@@ -193,9 +198,11 @@ Proved for every run:
   has been accepted. A curve's has a row for the start and for each step, in order, with the time to
   the nearest second and the temperature to the nearest tenth in both scales. A program's has a row
   for each segment, in order, with its number, its rate or time, its target and its hold.
+- **Warnings follow a program's table.** Once it has been written, each of its warnings is sent to
+  standard error. A curve, a rejection or a table that couldn't be written has none.
 - **The exit code says what happened.** It's 0 only for a table that was written, or for the help.
   It's 3 if the write failed, and 1, with a message, for a rejection.
-- **No schedule causes a crash** while it's run, or while its program, its table or its message is
+- **No schedule causes a crash** while it's run, or while its program, its table or its messages are
   made. That doesn't cover running out of memory.
 
 Only tested:
@@ -210,12 +217,14 @@ Only tested:
 - A program's headings, including the scale that they name, and its `Elapsed` column.
 - Which way a program rounds a time that's within those microseconds of half a minute.
 - A rejection's message: the reason that it gives, and how it shows the line and its number.
+- A warning's message: which time it calls which, the line that it names, and when it offers `--timed`.
 - The command line, and opening the file that it names.
 
 Generated schedules are compared with a plain model, from the text to the exact table, or to the
 rejected line and its reason. They vary the kiln, the order of its limits, the start, the names and
 the scales, and have values at a tie in the rounding and a millionth of a degree from a limit. Their
 steps are given rates or times, with some times a microsecond from the least that a limit allows.
-Their programs are compared with the model too, in both scales, with rates and with times. Every
-Unicode character is tried in a comment, and between two words. Scripts run the built program on
-140,000 steps, for a curve and for a program, and on parentheses that are 360,000 deep.
+Their programs and warnings are compared with the model too, through the whole command, in both
+scales, with rates and with times. Every Unicode character is tried in a comment, and between two
+words. Scripts run the built program on 140,000 steps, for a curve, a program and a warning at every
+step, and on parentheses that are 360,000 deep.

@@ -11,6 +11,8 @@ pub data Hours { numerator: Int, denominator: Int } where numerator >= 0, denomi
 
 // A half goes upward.
 pub fn Hours.nearest_minute(self) -> i128 {
+  claim result == (120 * @numerator + @denominator).floor_div(2 * @denominator)
+
   (i128(@numerator) * 60).div_round(@denominator, :half_up) else never
 }
 

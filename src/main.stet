@@ -86,6 +86,14 @@ fn main() -> u8 {
       }
   }
 
+  // A program that has been written is always checked for warnings, and nothing else is.
+  claim after Program.new(_, _) returned _ { warn called or io.write_stdout failed _ }
+  claim before warn(_, checked, program) {
+    io.write_stdout returned _ and schedule.run returned checked and Program.new returned program
+  }
+
+  claim never uses report.warning_message except [warn]
+
   // The exit code says whether the schedule was rejected, and whether its table was written.
   claim if schedule.run failed _ or Program.new failed _ { result == 1 }
   claim after schedule.run(_) returned _ { io.write_stdout called or Program.new failed _ }
@@ -108,6 +116,17 @@ fn main() -> u8 {
 
 fn warn(file: cli.FileOrDash, accepted: schedule.Schedule, program: Program) {
   proved require every segment in program.segments { segment.step < accepted.curve.steps.size }
+
+  // There's one message for each stray that's found in this program, and no other.
+  claim any strays.find(curve, checked) returned found {
+    curve == accepted.curve and checked == program and io.print_error.calls.size == found.size
+  }
+
+  claim before io.print_error(message) {
+    last report.warning_message(_, stray, _, _) returned text
+      and message == text
+      and any strays.find returned found { found.get(io.print_error.calls.size) == stray }
+  }
 
   is_timed = program.controller.is_timed
   for stray in strays.find(accepted.curve, program) {

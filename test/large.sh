@@ -39,7 +39,16 @@ sed '$d' long.kiln | sed 's|70C/h|168C/h|; s|126F/h|168C/h|; s|86F|21C|' > ties.
 test "$(wc -l < out)" -eq 140001
 grep -q '^ *7  *168  21  0:00  *0:03$' out
 tail -n 1 out | grep -q '^ 140000  *168  20  0:00  *833:20$'
-"$PROGRAM" --controller C --timed ties.kiln | tail -n 1 | grep -q ' 0:01  20  0:00  2333:20$'
+"$PROGRAM" --controller C --timed ties.kiln 2> err | tail -n 1 | grep -q ' 0:01  20  0:00  2333:20$'
+test "$(wc -l < err)" -eq 1
+grep -q '^ties.kiln: warning: .* 833:20 in the schedule, but 2333:20 on the controller$' err
+
+# Every step gets a warning.
+sed 's|168C/h|0.5C/h|' ties.kiln > slow.kiln
+"$PROGRAM" --controller C slow.kiln > out 2> err
+test "$(wc -l < out)" -eq 140001
+test "$(grep -c ': warning: this step takes 2:00 in the schedule, but 1:00 ' err)" -eq 140000
+tail -n 1 err | grep -q '^  210003 | cool to 20C at 0.5C/h$'
 
 code=0
 "$PROGRAM" --controller C --segments 139999 ties.kiln > out 2> err || code=$?
