@@ -80,3 +80,21 @@ test "any nesting of sums is worth what its tree says" (sum: Sum) {
   expect whole(sum.written(each("", " ")))
     == :time(Time { microseconds: sum.total_seconds() * 1_000_000 })
 }
+
+// A difference as a recipe might have it, which may be missing its `delta`.
+data Change { is_added: Bool, degrees: u8, scale: units.Scale, has_delta: Bool }
+
+test "changes to a temperature are accepted just when each has its `delta`" (changes: [Change; 4]) {
+  var text = "peak"
+  for change in changes {
+    text += if change.is_added { " + " } else { " - " }
+    text += "{if change.has_delta { "delta " } else { "" }}{change.degrees}{change.scale.letter}"
+  }
+
+  var input = words.scanner(text)
+  if changes.all(change => change.has_delta) {
+    expect read_temperature(edit input, sample_names()) succeeds
+  } else {
+    expect read_temperature(edit input, sample_names()) fails _
+  }
+}

@@ -81,6 +81,9 @@ spec fn are_alike(left: Value, right: Value) -> Bool {
 }
 
 pub fn combine(left: Value, operator: Operator, right: Value) -> Value fails Mismatch | OutOfRange {
+  // A temperature can't be added to anything, so a `delta` that's left out after `+` always shows.
+  claim if operator is :plus and right is :temperature(_) { fails Mismatch }
+
   // Subtracting two temperatures gives their difference, and adding them is an error.
   claim if left is :temperature(a) and right is :temperature(b) {
     match operator {
