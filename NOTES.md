@@ -22,7 +22,7 @@ None.
 8. The program is the firing that I wrote, in order: each target is within a degree of mine, each
    printed rate within a degree per hour, and no hold is lost beyond the rounding to a minute.
 9. It's the same program whichever scale I wrote the schedule in.
-10. A schedule that was accepted before steps could be given a time still gives what it gave then.
+10. A sum that adds a temperature to anything is rejected, whichever scales I write it in.
 11. If a printed program's time for a ramp, a cool or the whole firing is far from mine, I'm warned,
     and otherwise I'm not.
 

@@ -131,6 +131,9 @@ Wherever a value goes, values and names can be joined by `+` and `-`, with paren
 - A temperature minus a temperature is a difference. Adding two temperatures is an error.
 - A temperature plus or minus a difference is a temperature. So fifty degrees below the peak is
   `peak - delta 50C`, and not `peak - 50C`.
+- A temperature is never the right side of a `+`, so write `peak + delta 20C`, and not
+  `delta 20C + peak`. That catches `peak - 100F + 20C`, where `delta` was forgotten twice. It can't
+  catch `peak - (100F - 20C)`, which is accepted, since it subtracts a true difference.
 - Two differences, two rates or two times can be added or subtracted.
 
 Numbers have up to six decimal places. Converting and adding them is exact, so `2372F` just meets a
@@ -167,10 +170,10 @@ Proved for each value and each sum:
   F = 9/5 C. An hour is 60 minutes, and a minute is 60 seconds. Converting only fails for a
   temperature below absolute zero, or a number that's too large (100 million never is), and it makes
   no difference which scale that's written in.
-- **Sums keep the kinds apart.** Subtracting two temperatures gives a difference, and adding them is
-  an error. The other sums that are listed under "The language" give the right kind, as does a
-  difference plus a temperature, and any other is an error. Sums are exact, and an allowed one only
-  fails if it's below absolute zero or too large.
+- **Sums keep the kinds apart.** Subtracting two temperatures gives a difference, and adding a
+  temperature to anything is an error. The other sums that are listed under "The language" give the
+  right kind, and any other is an error. Sums are exact, and an allowed one only fails if it's below
+  absolute zero or too large.
 
 Proved for every controller's program:
 

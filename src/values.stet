@@ -35,7 +35,6 @@ pub type Operator = plus | minus
 table result_kind(left: Kind, operator: Operator, right: Kind) -> Kind? {
   :temperature | :minus | :temperature => :difference
   :temperature | _      | :difference  => :temperature
-  :difference  | :plus  | :temperature => :temperature
   :difference  | _      | :difference  => :difference
   :rate        | _      | :rate        => :rate
   :time        | _      | :time        => :time
@@ -48,6 +47,8 @@ pub fn Mismatch.message(self) -> Text {
   match (@left, @operator, @right) {
     (:temperature, :plus, :temperature) =>
       "can't add two temperatures; to raise one, add a difference, as in `1000C + delta 10C`"
+    (:difference, :plus, :temperature) => "can't add a temperature to a temperature difference; "
+      + "use `delta` if you meant a difference, as in `delta 10C`, or else put the temperature first"
     (_, :plus, _) => "can't add {@right.noun} to {@left.noun}"
     (_, :minus, _) => "can't subtract {@right.noun} from {@left.noun}"
   }
@@ -71,7 +72,6 @@ spec fn exact_answer(left: Int, operator: Operator, right: Int) -> Int {
 spec fn moved_temperature(left: Value, operator: Operator, right: Value) -> Int? {
   match (left, operator, right) {
     (:temperature(from), _, :difference(by)) => exact_answer(from.ticks, operator, by.ticks)
-    (:difference(by), :plus, :temperature(from)) => from.ticks + by.ticks
     else => none
   }
 }
@@ -118,10 +118,9 @@ pub fn combine(left: Value, operator: Operator, right: Value) -> Value fails Mis
     or are_alike(left, right)
     or fails Mismatch
 
-  // No sum gives a temperature unless it has exactly one, and a difference to move it by.
+  // No sum gives a temperature unless it begins with one, and has a difference to move it by.
   claim if succeeds and result is :temperature(_) {
-    (left is :temperature(_) and right is :difference(_))
-      or (left is :difference(_) and operator is :plus and right is :temperature(_))
+    left is :temperature(_) and right is :difference(_)
   }
 
   // Nothing is rounded.

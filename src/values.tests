@@ -9,7 +9,7 @@ test "the scales can be mixed in a sum" {
   expect combine(heat(100, :celsius), :minus, heat(50, :fahrenheit)) == rise(90, :celsius)
   expect combine(heat(10, :celsius), :plus, rise(18, :fahrenheit)) == heat(20, :celsius)
   expect combine(heat(50, :fahrenheit), :minus, rise(10, :celsius)) == heat(32, :fahrenheit)
-  expect combine(rise(10, :celsius), :plus, heat(50, :fahrenheit)) == heat(68, :fahrenheit)
+  expect combine(heat(50, :fahrenheit), :plus, rise(10, :celsius)) == heat(68, :fahrenheit)
   expect combine(rise(10, :celsius), :minus, rise(36, :fahrenheit)) == rise(-10, :celsius)
   expect combine(hourly(100, :celsius), :plus, hourly(90, :fahrenheit)) == hourly(150, :celsius)
   expect combine(minutes(60), :minus, minutes(15)) == minutes(45)
@@ -31,7 +31,6 @@ test "only the sums that mean something are allowed" {
     "temperature plus difference: temperature",
     "temperature minus temperature: difference",
     "temperature minus difference: temperature",
-    "difference plus temperature: temperature",
     "difference plus difference: difference",
     "difference minus difference: difference",
     "rate plus rate: rate",
