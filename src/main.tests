@@ -571,3 +571,15 @@ test "a true difference can be added or subtracted, however it's written" with s
     expect run_command("--controller F -", input: input) == CommandResult { stdout: table }
   })
 }
+
+test "a rate that comes to 0 for being under a half doesn't show as a half" with scenarios {
+  message = "<stdin>:5: this segment's rate of 0.495°C/h (0.891°F/h) comes to 0 in whole °C/h"
+    + "{use_timed}\n"
+    + "  5 | cool to 466C in 101h\n"
+  input = anneal.replace("100h", "101h")
+  with_tool(() => {
+    expect run_command("--controller C -", input: input)
+      == CommandResult { exit_code: 1, stderr: message }
+    expect run_command("-", input: input).stdout.ends_with("at 0.5°C/h (0.9°F/h)\n")
+  })
+}
