@@ -148,10 +148,15 @@ fn clock_text(microseconds: i128) -> Text {
   "{seconds / 3600}:{(seconds % 3600 / 60).zero_pad(2)}:{(seconds % 60).zero_pad(2)}"
 }
 
-fn rate_text(rate: Ratio) -> Text {
+// If the rate is refused for being under a half in some scale, it has to look so in that scale.
+fn rate_text(rate: Ratio, refused_in: Scale? = none) -> Text {
   if rate.above == 0 { return "0°C/h (0°F/h)" }
   var places = 1
   while Scale.all.any(scale => rate.rounded(scale, places) == 0) { places += 1 }
+  if refused_in is some(scale) and rate.rounded(scale, 0) == 0 {
+    while rate.rounded(scale, places) >= i128(5) * 10.pow(places - 1) { places += 1 }
+  }
+
   celsius = short_text(rate.rounded(:celsius, places), places)
   "{celsius}°C/h ({short_text(rate.rounded(:fahrenheit, places), places)}°F/h)"
 }
@@ -454,6 +459,8 @@ test "a line that's among the limits is judged as the model says" (opening: Open
 
 // The rest is about a controller's program.
 
+const use_timed = "; if the controller takes a time for each ramp, use `--timed`"
+
 // The nearest minute to a sum of fractions of an hour.
 fn summed_minutes(fractions: [(Int, Int)]) -> Int {
   var above = Integer.from_int(0), below = Integer.from_int(1)
@@ -535,9 +542,14 @@ fn Model.program(self, scale: Scale, is_timed: Bool, capacity: Int?) -> CommandR
       times.push((minutes, 60))
       minutes_text(minutes)
     } else {
-      var rate = (lead?.rate else Ratio { above: limit }).rounded(scale, 0)
+      exact = lead?.rate else Ratio { above: limit }
+      var rate = exact.rounded(scale, 0)
       if rate * one > limit { rate -= 1 }
-      if rate == 0 { fail Fault { line_number, reasons: ["--timed"] } }
+      if rate == 0 {
+        reason = "rate of {rate_text(exact, scale)} comes to 0 in whole {degrees}/h{use_timed}"
+        fail Fault { line_number, reasons: [reason] }
+      }
+
       times.push((distance, rate))
       "{rate}"
     }
@@ -547,10 +559,7 @@ fn Model.program(self, scale: Scale, is_timed: Bool, capacity: Int?) -> CommandR
       mine = summed_minutes([(step.length, step.per_hour)])
       if is_far(its, mine) {
         stderr += "<stdin>:{line_number}: warning: this step {both_times(its, mine)}"
-        if not is_timed {
-          stderr += "; if the controller takes a time for each ramp, use `--timed`"
-        }
-
+        if not is_timed { stderr += use_timed }
         stderr += "\n{@quoted(line_number)}"
       }
     }
@@ -663,6 +672,21 @@ test "many short steps give the model's program" (there: ShortStep, back: ShortS
   }
 
   expect_program_agreement(model, none)
+}
+
+type Zeros = Int where 0 <= it <= 8
+
+// It's one degree in two hours, and then from a microsecond to seven hours more.
+test "a rate that's just under a half is refused with enough places to show that" (
+  extra: u8,
+  zeros: Zeros,
+  scale: Scale,
+) with scenarios {
+  microseconds = 7200 * million + (Int(extra) + 1) * 10.pow(zeros)
+  source = "kiln top 1300C\nkiln heating 300C/h\nkiln cooling 200C/h\n"
+    + "start at 20{scale.letter}\nramp to 21{scale.letter} in {short_text(microseconds, 6)}s"
+  rate = Ratio { above: i128(scale.millionth) * million * 3600 * million, below: microseconds }
+  expect run_program(source, scale, false, none).stderr.contains(" of {rate_text(rate, scale)} ")
 }
 
 type Tenths = Int where 1 <= it <= 2000
