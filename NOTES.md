@@ -82,6 +82,8 @@ None.
   its rate is the heating limit, and it begins at the line of the first of them, however short.
 - A rate goes to the nearest whole degree per hour, or the next one down if that passes the step's
   limit. One that comes to 0 is rejected at the line that begins its segment, suggesting `--timed`.
+  If it's under 0.5 in the controller's scale, the message gives both scales enough places to show
+  that. One from 0.5 up only comes to 0 if the limit is under 1, and gets no more places.
 - `--timed` gives the step's time to the nearest minute, or the fewest minutes that keep to the
   step's limit between the two whole degrees, if that's more. For opening holds it's 0:00.
 - A program with more segments than `--segments` is rejected at the line that begins the first one

@@ -54,8 +54,8 @@ pub fn Misfit.message(self) -> Text {
   match @reason {
     :too_many(needed, capacity) =>
       "the program needs {needed} segments, but the controller only holds {capacity}"
-    :too_slow(rate, scale) => "this segment's rate of {show.rate(rate)} comes to 0 in whole "
-      + "°{scale.letter}/h; {use_timed}"
+    :too_slow(rate, scale) => "this segment's rate of {show.slow_rate(rate, scale)} comes to 0 "
+      + "in whole °{scale.letter}/h; {use_timed}"
   }
 }
 

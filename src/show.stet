@@ -90,9 +90,24 @@ pub fn temperatures(a: Temperature, b: Temperature) -> (Text, Text) {
 pub fn rates(a: Slope, b: Slope) -> (Text, Text) { told_apart(:rate(a), :rate(b)) }
 
 // As in "100°C/h (180°F/h)". However slow a rate is, it only looks like zero if it is.
-pub fn rate(slope: Slope) -> Text {
+pub fn rate(slope: Slope) -> Text { Amount.rate(slope).in_both_scales(places_for(slope)) }
+
+fn places_for(slope: Slope) -> Places {
   level = Slope { ..slope, ticks: 0 }
-  places = if slope == level { 1 } else { places_between(:rate(slope), :rate(level)) }
+  if slope == level { 1 } else { places_between(:rate(slope), :rate(level)) }
+}
+
+// The same, but a rate that's under half a degree an hour in this scale never looks like a half.
+pub fn slow_rate(slope: Slope, scale: Scale) -> Text {
+  half = Slope { ticks: scale.ticks_per_degree, microseconds: 2 * units.microseconds_per_hour }
+  is_under = i128(slope.ticks) * half.microseconds < i128(half.ticks) * slope.microseconds
+  var places = places_for(slope)
+  while is_under
+      and places < most_places
+      and Amount.rate(slope).in_scale(scale, places) == Amount.rate(half).in_scale(scale, places) {
+    places += 1
+  }
+
   Amount.rate(slope).in_both_scales(places)
 }
 

@@ -56,6 +56,22 @@ test "a slope that's as near to a rate as it can be looks different" {
     )
 }
 
+test "a slow rate only gets more places if it's under a half in the scale that matters" {
+  expect slow_rate(slope(0.45, 1), :celsius) == "0.45°C/h (0.81°F/h)"
+  expect slow_rate(slope(0.449, 1), :celsius) == "0.4°C/h (0.8°F/h)"
+  expect slow_rate(slope(0.275, 1), :celsius) == "0.3°C/h (0.5°F/h)"
+  expect slow_rate(slope(0.275, 1), :fahrenheit) == "0.275°C/h (0.495°F/h)"
+  expect slow_rate(slope(0.01, 1), :fahrenheit) == "0.01°C/h (0.02°F/h)"
+
+  // These come to 0 if the kiln's limit is under a degree an hour.
+  expect slow_rate(slope(each(0.5, 0.52), 1), :celsius) == "0.5°C/h (0.9°F/h)"
+}
+
+test "a rate that's as near to a half as it can be still shows under it" {
+  barely = Slope { ticks: 11_000_000_000_000_000, microseconds: 8_800_000_000_000_000_001 }
+  expect slow_rate(barely, :celsius) == "0.4999999999999999999°C/h (0.8999999999999999999°F/h)"
+}
+
 test "the clock rounds to a second, and runs past a day" {
   expect clock(units.time(0, :second)) == "0:00:00"
   expect clock(units.time(3599.499999, :second)) == "0:59:59"
