@@ -38,8 +38,6 @@ None.
 - The curve's table goes to the nearest tenth, even past a limit. So a ramp to a top of `2350F` shows
   as 1287.8°C, though `1287.8C` would be rejected, and `0.05C/h` shows as 0.1°C/h.
 - A point is always a decimal point, so `1.000C` is one degree.
-- A schedule doesn't mark its end, so a file that's cut short after a whole statement gives a shorter
-  firing with no warning.
 - A byte-order mark that begins a later line is rejected by name.
 - A comment may have marks that change the direction of text.
 - Only the first mistake in a schedule is reported, on standard error.

@@ -113,6 +113,10 @@ There's one statement on each line, and `#` begins a comment.
 All three limits come first, once each, then `start` if there is one, and then at least one step.
 A `let` can go anywhere.
 
+A schedule doesn't mark its end, so a file that's cut short may be accepted with no warning. The
+firing is then shorter, and a cut can change its last step too: `in 2h 45min` that's cut to `in 2h`
+is steeper, though it still has to keep to the limits.
+
 A ramp or a cool has either a rate or a time, and the time has to be above zero. The rate is then the
 distance divided by the time, and has to keep to the kiln's limit like any other. If the target is
 the present temperature, the kiln stays there for that time. From 20°C, `ramp to 600C in 6h` gives:
