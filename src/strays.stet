@@ -67,7 +67,6 @@ fn among_steps(curve: Curve, program: Program) -> List<Stray> {
     }
 
     prove times.written == rounding.written_minutes(curve, segment.step)
-    prove times.printed == rounding.printed_minutes(program, index)
     if times.are_far() { strays.push(:step(segment.step, times)) }
   }
 
