@@ -113,9 +113,9 @@ There's one statement on each line, and `#` begins a comment.
 All three limits come first, once each, then `start` if there is one, and then at least one step.
 A `let` can go anywhere.
 
-A schedule doesn't mark its end, so a file that's cut short may be accepted with no warning. The
-firing is then shorter, and a cut can change its last step too: `in 2h 45min` that's cut to `in 2h`
-is steeper, though it still has to keep to the limits.
+A schedule doesn't mark its end, so a file that's cut short may be accepted with no warning. Its later
+steps are then lost, and a cut can change the last step too: `in 2h 45min` that's cut to `in 2h` is
+steeper, though it still has to keep to the limits.
 
 A ramp or a cool has either a rate or a time, and the time has to be above zero. The rate is then the
 distance divided by the time, and has to keep to the kiln's limit like any other. If the target is
@@ -187,14 +187,14 @@ Proved for every controller's program:
   and every other step is part of a hold. Opening holds are only left out if they come to 0:00.
 - **Its targets and rates are the nearest whole numbers** that keep inside the limits, and are within
   a degree, or a degree per hour, of the curve's. That doesn't keep a step's time, even one that was
-  given with `in`: cooling by 50°C in 100 hours is printed as 1°C/h, which takes 50 hours. `--timed`
-  comes closer, within the limits that are given under "Warnings".
+  given with `in`: cooling by 50°C in 100 hours is printed as 1°C/h, which takes 50 hours. See
+  "Warnings" for that, and for what `--timed` can't keep.
 - **Its times are the nearest minute,** give or take a microsecond for each step. That's each hold,
   and with `--timed` each ramp or cool, which is only made longer as far as a limit needs.
 - **It's refused just when a segment doesn't fit,** because the controller has no room for it or its
   rate is 0. The rejection names the line that begins the first such segment.
-- **A step gets a warning just when its time is far out.** That's each segment that changes the
-  temperature, once and in order, and its warning is made from both times to the nearest minute.
+- **A step gets a warning just when its segment's time is far from its own.** Every segment that
+  changes the temperature is compared, in order, and both times are exactly the nearest minute.
 - **If none does, the whole firing gets one just when the last `Elapsed` is far** from the curve's
   time, which is the nearest minute, give or take a microsecond for each step. Working out `Elapsed`
   is only tested.
