@@ -1,3 +1,5 @@
+import ./fixtures
+
 fn sample_names() -> Names {
   var names = Names()
   names["peak"] = :temperature(units.temperature(1200, :celsius))
@@ -6,16 +8,10 @@ fn sample_names() -> Names {
 }
 
 fn whole(text: Str) -> Value {
-  var input = words.scanner(text)
-  value = read(edit input, sample_names())
-  input.expect_end()
-  value
+  fixtures.read_whole(text, (edit input) => read(edit input, sample_names()))
 }
 
-fn mistake_in(text: Str) -> Text {
-  _ = whole(text) catch Mistake(mistake) { return mistake.message }
-  "no mistake"
-}
+fn mistake_in(text: Str) -> Text { fixtures.mistake_from(() => whole(text)) }
 
 test "names and both scales can be mixed" {
   expect whole("peak - delta 90F") == whole("1150C")

@@ -1,14 +1,7 @@
-fn whole(text: Str) -> Value {
-  var input = words.scanner(text)
-  value = read(edit input)
-  input.expect_end()
-  value
-}
+import ./fixtures
 
-fn mistake_in(text: Str) -> Text {
-  _ = whole(text) catch Mistake(mistake) { return mistake.message }
-  "no mistake"
-}
+fn whole(text: Str) -> Value { fixtures.read_whole(text, read) }
+fn mistake_in(text: Str) -> Text { fixtures.mistake_from(() => whole(text)) }
 
 test "a temperature can be spelled in several ways" {
   text = each("10C", "10 c", "10°C", "10 ° C", "10ºC", "10.000000C", "50F", "50 °f # warm")

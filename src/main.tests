@@ -1,5 +1,6 @@
 // These tests run the real main on a simulated machine.
 import server/scenarios { CommandResult, run_command, start_command, write_file }
+import ./fixtures { limits }
 
 const glaze: [u8] = embed "../examples/glaze.kiln"
 
@@ -243,8 +244,6 @@ test "a program that can't be written ends the tool with 3" with scenarios {
     expect process.wait_for_exit(1m) == 3
   })
 }
-
-const limits = "kiln top 1300C\nkiln heating 300C/h\nkiln cooling 200C/h\n"
 
 const bisque = """
   ramp to 600C in 6h

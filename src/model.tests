@@ -4,6 +4,7 @@
 import big { Integer }
 import server/scenarios { CommandResult, run_command }
 import ./controller { Controller, Program }
+import ./fixtures
 import ./main
 import ./report
 import ./schedule
@@ -683,7 +684,7 @@ test "a rate that's just under a half is refused with enough places to show that
   scale: Scale,
 ) with scenarios {
   microseconds = 7200 * million + (Int(extra) + 1) * 10.pow(zeros)
-  source = "kiln top 1300C\nkiln heating 300C/h\nkiln cooling 200C/h\n"
+  source = fixtures.limits
     + "start at 20{scale.letter}\nramp to 21{scale.letter} in {short_text(microseconds, 6)}s"
   rate = Ratio { above: i128(scale.millionth) * million * 3600 * million, below: microseconds }
   expect run_program(source, scale, false, none).stderr.contains(" of {rate_text(rate, scale)} ")

@@ -1,6 +1,8 @@
+import ./fixtures
 import ./show
 
-const kiln = "kiln top 1300C\nkiln heating 300C/h\nkiln cooling 360F/h\n"
+// The usual limits, with one of them in the other scale.
+const limits = fixtures.limits.replace("200C/h", "360F/h")
 
 // Returns the curve's points in Celsius, or else the rejection.
 fn outcome(source: [u8]) -> Text {
@@ -22,28 +24,28 @@ test "a schedule with names and both scales becomes a curve" {
     hold for 15min
     cool to peak - delta 90F at slow + 100C/h
     """
-  expect outcome(kiln + steps) == "0:00:00 20.0, 10:00:00 1020.0, 10:15:00 1020.0, 10:30:00 970.0"
+  expect outcome(limits + steps) == "0:00:00 20.0, 10:00:00 1020.0, 10:15:00 1020.0, 10:30:00 970.0"
 }
 
 test "each step keeps its line, counting those that aren't steps" {
-  source = kiln + "start at 30C\n\n  hold for 0h # wait\r\nlet a = 1h\n# Again.\nhold for a\n"
+  source = limits + "start at 30C\n\n  hold for 0h # wait\r\nlet a = 1h\n# Again.\nhold for a\n"
   expect run(source).step_lines.map(line => line.rejection("why"))
     == [Rejection.at_line(6, "hold for 0h # wait", "why"), :at_line(9, "hold for a", "why")]
 }
 
 test "a schedule may choose its start" {
-  expect outcome(kiln + "start at 212F\ncool to 0C at 50C/h") == "0:00:00 100.0, 2:00:00 0.0"
-  expect outcome(kiln + "start at 1301C")
+  expect outcome(limits + "start at 212F\ncool to 0C at 50C/h") == "0:00:00 100.0, 2:00:00 0.0"
+  expect outcome(limits + "start at 1301C")
     == "4: 1301°C (2373.8°F) is above the kiln's top temperature of 1300°C (2372°F)"
-  expect outcome(kiln + each("start at 20C", "hold for 1h") + "\nstart at 20C")
+  expect outcome(limits + each("start at 20C", "hold for 1h") + "\nstart at 20C")
     == "5: `start` can only come once, before the first step"
-  expect outcome(kiln.replace("1300C", "10C") + "hold for 1h")
+  expect outcome(limits.replace("1300C", "10C") + "hold for 1h")
     == "4: there's no `start`, and the default of 20°C (68°F) is above the kiln's top temperature "
       + "of 10°C (50°F)"
 }
 
 test "a broken limit is reported at its line, counting blanks and comments" {
-  warm = kiln + "\n# Warm up.\nramp to 500C at 100C/h\n"
+  warm = limits + "\n# Warm up.\nramp to 500C at 100C/h\n"
   expect outcome(warm + "ramp to 2400F at 100C/h\nnonsense")
     == "7: 1315.6°C (2400°F) is above the kiln's top temperature of 1300°C (2372°F)"
   expect outcome(warm + "ramp to 600C at 10F/min")
@@ -57,28 +59,28 @@ test "a broken limit is reported at its line, counting blanks and comments" {
 }
 
 test "a time that's too short is reported with its rate, however near or far the limit is" {
-  expect outcome(kiln + "ramp to 600C in 1h")
+  expect outcome(limits + "ramp to 600C in 1h")
     == "4: 580°C/h (1044°F/h) is faster than the kiln's heating limit of 300°C/h (540°F/h)"
-  expect outcome(kiln + "cool to -180C in 1h - 0.000001s")
+  expect outcome(limits + "cool to -180C in 1h - 0.000001s")
     == "4: 200.0000001°C/h (360.0000001°F/h) is faster than the kiln's cooling limit of "
       + "200°C/h (360°F/h)"
-  expect outcome(kiln + "ramp to 1020C in 0.000001s")
+  expect outcome(limits + "ramp to 1020C in 0.000001s")
     == "4: 3600000000000°C/h (6480000000000°F/h) is faster than the kiln's heating limit of "
       + "300°C/h (540°F/h)"
-  expect outcome(kiln + each("ramp to 600C in 0s", "cool to 20C in -1h"))
+  expect outcome(limits + each("ramp to 600C in 0s", "cool to 20C in -1h"))
     == "4: the time for a ramp or a cool has to be above zero"
 }
 
 test "a time may be exactly at a limit that's in the other scale" {
-  expect outcome(kiln + "ramp to 2372F in 4h 16min\ncool to 1100C in 1h")
+  expect outcome(limits + "ramp to 2372F in 4h 16min\ncool to 1100C in 1h")
     == "0:00:00 20.0, 4:16:00 1300.0, 5:16:00 1100.0"
 }
 
 test "each limit is declared once, before it's needed" {
-  limit = each(kiln.lines())
+  limit = each(limits.lines())
   word = limit.words().get(1) else panic("a limit has three words")
-  expect outcome(kiln + "hold for 1h\n" + limit) == "5: `kiln {word}` has already been declared"
-  expect outcome(kiln.replace(limit, "") + "hold for 1h\n" + limit)
+  expect outcome(limits + "hold for 1h\n" + limit) == "5: `kiln {word}` has already been declared"
+  expect outcome(limits.replace(limit, "") + "hold for 1h\n" + limit)
     .starts_with("4: a limit has to be declared before this line, as in `kiln {word} ")
 }
 
@@ -100,18 +102,18 @@ test "a bad value is rejected even if it's never used" {
 
 test "a firing that's too long to count is rejected" {
   step = each("hold for", "ramp to 30C in")
-  expect outcome(kiln + "{step} 2000000000h\n".repeat(2))
+  expect outcome(limits + "{step} 2000000000h\n".repeat(2))
     == "5: the firing would last too long to work out"
 }
 
 test "a schedule needs a step" {
-  expect outcome(each("", "# nothing", kiln, kiln + "start at 20C")) == "no steps"
+  expect outcome(each("", "# nothing", limits, limits + "start at 20C")) == "no steps"
 }
 
 test "a file from Windows is read, if it's UTF-8" {
-  windows = "\u{feff}" + (kiln + "hold for 1h\n").replace("\n", "\r\n")
+  windows = "\u{feff}" + (limits + "hold for 1h\n").replace("\n", "\r\n")
   expect outcome(windows) == "0:00:00 20.0, 1:00:00 20.0"
-  expect outcome(concat([kiln, "start at 20", [0xb0], "C"]))
+  expect outcome(concat([limits, "start at 20", [0xb0], "C"]))
     == "4: this line isn't UTF-8; save the file as UTF-8"
 }
 
@@ -123,7 +125,7 @@ test "a stray line break can't hide a step in a comment, or join two lines" {
     ("# a", "hold for 1h\nhold for 2h"),
     ("hold for 1h", "30min"),
   )
-  expect outcome(kiln + first + stray + second)
+  expect outcome(limits + first + stray + second)
     == "4: this line has a stray line break in it; end each line with LF or CR LF"
 }
 
@@ -133,7 +135,7 @@ test "a carriage return at either end of a line, or any language in a comment, d
     "hold for 1h # a\n\rhold for 1h",
     "hold for 1h #\tÅ … 釉\n\u{c}\nhold for 1h",
   )
-  expect outcome(kiln + steps) == "0:00:00 20.0, 1:00:00 20.0, 2:00:00 20.0"
+  expect outcome(limits + steps) == "0:00:00 20.0, 1:00:00 20.0, 2:00:00 20.0"
 }
 
 test "a control character can't hide the rest of a file in a comment, or disguise a line" {
@@ -144,7 +146,7 @@ test "a control character can't hide the rest of a file in a comment, or disguis
     ("ramp to 1290C at 300C/h #\u{1b}[2K\u{1b}[Gramp to 900C at 50C/h", "U+001B"),
     ("#\u{8}hold for 9h", "U+0008"),
   )
-  expect outcome(kiln + "hold for 1h\n" + line)
+  expect outcome(limits + "hold for 1h\n" + line)
     == "5: this line has the control character {code} in it; the file may be damaged"
 }
 
@@ -155,6 +157,6 @@ test "a character that can't be seen, or looks like another, is named" {
     ("hold for 1h\u{200b}", "U+200B after `hold for 1h`"),
     ("ramp to 100\u{421} at 50C/h", "U+0421 after `ramp to 100`"),  // a Cyrillic letter like C
   )
-  expect outcome(kiln + line)
+  expect outcome(limits + line)
     == "4: this line has the character {what}; outside a comment, use only ASCII and `°`"
 }

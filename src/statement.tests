@@ -1,12 +1,9 @@
 import unicode
+import ./fixtures
 import ./units { Time }
 
 fn alone(line: Str) -> Statement? { read(line, Names()) }
-
-fn mistake_in(line: Str) -> Text {
-  _ = alone(line) catch words.Mistake(mistake) { return mistake.message }
-  "no mistake"
-}
+fn mistake_in(line: Str) -> Text { fixtures.mistake_from(() => alone(line)) }
 
 test "each kind of line is read" {
   boiling = units.temperature(100, :celsius)
