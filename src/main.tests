@@ -1,16 +1,10 @@
 // These tests run the real main on a simulated machine.
-import server/scenarios { CommandResult, run_command, start_command, write_file }
+import server/scenarios { CommandResult }
+import ./command/tool { printed, rejected, run_kiln, run_with_output_closed }
 import ./fixtures { limits }
 
-const glaze: [u8] = embed "../examples/glaze.kiln"
-
-fn glaze_text() -> Text { glaze.utf8_lossy() }
-
-fn with_tool(scene: fn()) {
-  too_hot = glaze_text() + "ramp to 2400F at slow  # cone 12\n"
-  files: [(Str, [u8])] = [("glaze.kiln", glaze), ("hot.kiln", too_hot.bytes)]
-  scenarios.run(main, autostart: false, files: files, scene)
-}
+const glaze: Str = embed "../examples/glaze.kiln"
+const too_hot = glaze + "ramp to 2400F at slow  # cone 12\n"
 
 test "the example's curve is printed, from a file or from standard input" with scenarios {
   table = """
@@ -24,10 +18,8 @@ test "the example's curve is printed, from a file or from standard input" with s
     12:03:23   760.0  1400.0  cool at 150°C/h (270°F/h)
 
     """
-  with_tool(() => {
-    expect run_command("glaze.kiln") == CommandResult { stdout: table }
-    expect run_command("-", input: glaze_text()) == CommandResult { stdout: table }
-  })
+  expect run_kiln("glaze.kiln", glaze) == printed(table)
+  expect run_kiln("-", glaze) == printed(table)
 }
 
 test "a fault in the last line leaves standard output empty" with scenarios {
@@ -36,40 +28,30 @@ test "a fault in the last line leaves standard output empty" with scenarios {
       16 | ramp to 2400F at slow  # cone 12
 
     """
-  with_tool(() => {
-    expect run_command("hot.kiln") == CommandResult { exit_code: 1, stderr: message }
-  })
+  expect run_kiln("hot.kiln", too_hot) == rejected(message)
 }
 
 test "a schedule can't send codes to the terminal" with scenarios {
-  with_tool(() => {
-    (input, message) = each(
-      ("\u{1b}[8m ramp", "this line has the control character U+001B"),
-      ("\u{1b}[8m\rramp", "this line has a stray line break"),
-    )
-    rejected = run_command("-", input: input)
-    expect rejected.exit_code == 1 and rejected.stderr.starts_with("<stdin>:1: {message}")
-    expect not rejected.stderr.has(0x1b) and not rejected.stderr.has('\r')
-  })
+  (input, message) = each(
+    ("\u{1b}[8m ramp", "this line has the control character U+001B"),
+    ("\u{1b}[8m\rramp", "this line has a stray line break"),
+  )
+  ran = run_kiln("-", input)
+  expect ran.exit_code == 1 and ran.stderr.starts_with("<stdin>:1: {message}")
+  expect not ran.stderr.has(0x1b) and not ran.stderr.has('\r')
 }
 
 test "an empty schedule, a missing file and a bad command line" with scenarios {
   no_steps = "<stdin>: the schedule has no `ramp`, `hold` or `cool` step\n"
-  with_tool(() => {
-    expect run_command("-", input: "") == CommandResult { exit_code: 1, stderr: no_steps }
-    expect run_command("x")
-      == CommandResult { exit_code: 2, stderr: "kiln: \"x\": no such file or folder\n" }
-    expect run_command("").exit_code == 2
-    expect run_command("--help").stdout.contains("usage")
-  })
+  expect run_kiln("-", "") == rejected(no_steps)
+  expect run_kiln("x")
+    == CommandResult { exit_code: 2, stderr: "kiln: \"x\": no such file or folder\n" }
+  expect run_kiln("").exit_code == 2
+  expect run_kiln("--help").stdout.contains("usage")
 }
 
 test "a curve that can't be written ends the tool with 3" with scenarios {
-  with_tool(() => {
-    process = start_command("glaze.kiln")
-    process.close_output()
-    expect process.wait_for_exit(1m) == 3
-  })
+  expect run_with_output_closed("glaze.kiln", glaze).exit_code == 3
 }
 
 const limits_in_fahrenheit = "kiln top 2350F\nkiln heating 300F/h\nkiln cooling 300F/h\n"
@@ -95,14 +77,12 @@ const glaze_program = """
   """
 
 test "the example's program is printed in place of its curve" with scenarios {
-  with_tool(() => {
-    command = each(
-      "--controller F glaze.kiln",
-      "--controller F --segments 4 glaze.kiln",
-      "--segments 5 glaze.kiln --controller f",
-    )
-    expect run_command(command) == CommandResult { stdout: glaze_program }
-  })
+  command = each(
+    "--controller F glaze.kiln",
+    "--controller F --segments 4 glaze.kiln",
+    "--segments 5 glaze.kiln --controller f",
+  )
+  expect run_kiln(command, glaze) == printed(glaze_program)
 }
 
 test "a program is rounded to inside limits that are in the other scale" with scenarios {
@@ -120,9 +100,7 @@ test "a program is rounded to inside limits that are in the other scale" with sc
           3    83   760  0:00    13:49
 
     """
-  with_tool(() => {
-    expect run_command("--controller C -", input: input) == CommandResult { stdout: table }
-  })
+  expect run_kiln("--controller C -", input) == printed(table)
 }
 
 test "a program has opening holds, added holds and a ramp that counts as a hold" with scenarios {
@@ -147,9 +125,7 @@ test "a program has opening holds, added holds and a ramp that counts as a hold"
           3   150  1000  3:15    13:29
 
     """
-  with_tool(() => {
-    expect run_command("--controller C -", input: input) == CommandResult { stdout: table }
-  })
+  expect run_kiln("--controller C -", input) == printed(table)
 }
 
 test "a timed program has a time in place of each rate" with scenarios {
@@ -170,26 +146,19 @@ test "a timed program has a time in place of each rate" with scenarios {
           5  125:00   466  0:00   141:51
 
     """
-  with_tool(() => {
-    expect run_command("--timed --controller c -", input: input) == CommandResult { stdout: table }
-  })
+  expect run_kiln("--timed --controller c -", input) == printed(table)
 }
 
 test "a program with no segments is just its headings" with scenarios {
-  with_tool(() => {
-    expect run_command("--controller C -", input: limits_in_fahrenheit + "hold for 29s")
-      == CommandResult { stdout: "Segment  °C/h  °C  Hold  Elapsed\n" }
-  })
+  expect run_kiln("--controller C -", limits_in_fahrenheit + "hold for 29s")
+    == printed("Segment  °C/h  °C  Hold  Elapsed\n")
 }
 
 test "a rate that comes to 0 is rejected at its line, and no program is printed" with scenarios {
   message = "<stdin>:6: this segment's rate of 0.4°C/h (0.7°F/h) comes to 0 in whole °C/h; "
     + "if the controller takes a time for each ramp, use `--timed`\n"
     + "  6 | cool to 466C at 0.4C/h\n"
-  with_tool(() => {
-    expect run_command("--controller C -", input: slab)
-      == CommandResult { exit_code: 1, stderr: message }
-  })
+  expect run_kiln("--controller C -", slab) == rejected(message)
 }
 
 test "a program that's too long is rejected at its line, with the count" with scenarios {
@@ -198,24 +167,19 @@ test "a program that's too long is rejected at its line, with the count" with sc
       15 | cool to 1400F at 150C/h
 
     """
-  with_tool(() => {
-    expect run_command("--segments 3 --controller F glaze.kiln")
-      == CommandResult { exit_code: 1, stderr: message }
-  })
+  expect run_kiln("--segments 3 --controller F glaze.kiln", glaze) == rejected(message)
 }
 
 test "the help lists the controller's options" with scenarios {
   option = each("--controller SCALE", "--timed", "--segments N")
-  with_tool(() => { expect run_command("--help").stdout.contains(option) })
+  expect run_kiln("--help").stdout.contains(option)
 }
 
 test "a mistake in the schedule comes first, just as without a controller" with scenarios {
   input = slab + "ramp to 1000.2C at 100C/h\n"
-  with_tool(() => {
-    rejected = run_command("--controller C {each("", "--segments 1 ")}-", input: input)
-    expect rejected.exit_code == 1 and rejected.stderr.starts_with("<stdin>:8: ")
-    expect rejected == run_command("-", input: input)
-  })
+  ran = run_kiln("--controller C {each("", "--segments 1 ")}-", input)
+  expect ran.exit_code == 1 and ran.stderr.starts_with("<stdin>:8: ")
+  expect ran == run_kiln("-", input)
 }
 
 test "a bad option exits with 2, and is named" with scenarios {
@@ -231,18 +195,12 @@ test "a bad option exits with 2, and is named" with scenarios {
     ("--controller C --segments 1.5", "--segments"),
     ("--controller C --segments many", "--segments"),
   )
-  with_tool(() => {
-    refused = run_command("hot.kiln {options}")
-    expect refused.exit_code == 2 and refused.stdout == "" and refused.stderr.contains(message)
-  })
+  refused = run_kiln("hot.kiln {options}", too_hot)
+  expect refused.exit_code == 2 and refused.stdout == "" and refused.stderr.contains(message)
 }
 
 test "a program that can't be written ends the tool with 3" with scenarios {
-  with_tool(() => {
-    process = start_command("--controller C glaze.kiln")
-    process.close_output()
-    expect process.wait_for_exit(1m) == 3
-  })
+  expect run_with_output_closed("--controller C glaze.kiln", glaze).exit_code == 3
 }
 
 const bisque = """
@@ -272,9 +230,7 @@ test "a step that's given a time shows that time and its rate" with scenarios {
     15:45:00   500.0   932.0  cool in 7:00:00 at 71.4°C/h (128.6°F/h)
 
     """
-  with_tool(() => {
-    expect run_command("-", input: limits + bisque) == CommandResult { stdout: table }
-  })
+  expect run_kiln("-", limits + bisque) == printed(table)
 }
 
 test "times may have names and sums, and be mixed with rates in either scale" with scenarios {
@@ -287,9 +243,7 @@ test "times may have names and sums, and be mixed with rates in either scale" wi
     14:42:07   760.0  1400.0  cool in 4:30:00 at 90.4°C/h (162.7°F/h)
 
     """
-  with_tool(() => {
-    expect run_command("-", input: limits + mixed_timings) == CommandResult { stdout: table }
-  })
+  expect run_kiln("-", limits + mixed_timings) == printed(table)
 }
 
 test "a program has the rate that a step's time calls for" with scenarios {
@@ -300,10 +254,7 @@ test "a program has the rate that a step's time calls for" with scenarios {
           3    71   500  0:00    15:46
 
     """
-  with_tool(() => {
-    expect run_command("--controller C -", input: limits + bisque)
-      == CommandResult { stdout: table }
-  })
+  expect run_kiln("--controller C -", limits + bisque) == printed(table)
 }
 
 test "a timed program has the time that a step was given" with scenarios {
@@ -315,10 +266,7 @@ test "a timed program has the time that a step was given" with scenarios {
           4  4:30  1400  0:00    14:42
 
     """
-  with_tool(() => {
-    expect run_command("--controller F --timed -", input: limits + mixed_timings)
-      == CommandResult { stdout: table }
-  })
+  expect run_kiln("--controller F --timed -", limits + mixed_timings) == printed(table)
 }
 
 test "`in` may be a name, and a step that goes nowhere has a rate of 0" with scenarios {
@@ -335,9 +283,7 @@ test "`in` may be a name, and a step that goes nowhere has a rate of 0" with sce
     3:15:00  100.0  212.0  cool in 1:15:00 at 0°C/h (0°F/h)
 
     """
-  with_tool(() => {
-    expect run_command("-", input: input) == CommandResult { stdout: table }
-  })
+  expect run_kiln("-", input) == printed(table)
 }
 
 test "a step that's given a time and goes nowhere is a hold in a program" with scenarios {
@@ -355,9 +301,7 @@ test "a step that's given a time and goes nowhere is a hold in a program" with s
           3   100  500  0:00     7:55
 
     """
-  with_tool(() => {
-    expect run_command("--controller C -", input: input) == CommandResult { stdout: table }
-  })
+  expect run_kiln("--controller C -", input) == printed(table)
 }
 
 test "a time of zero, or a rate after `in`, is rejected at its line" with scenarios {
@@ -373,10 +317,7 @@ test "a time of zero, or a rate after `in`, is rejected at its line" with scenar
         + "  6 | ramp to 900C in 100C/h\n",
     ),
   )
-  with_tool(() => {
-    expect run_command("-", input: limits + "ramp to 600C in 6h\n{steps}\n")
-      == CommandResult { exit_code: 1, stderr: message }
-  })
+  expect run_kiln("-", limits + "ramp to 600C in 6h\n{steps}\n") == rejected(message)
 }
 
 const use_timed = "; if the controller takes a time for each ramp, use `--timed`"
@@ -391,11 +332,7 @@ test "a step that the controller takes in half the time gets a warning" with sce
   warning = "anneal.kiln:5: warning: this step takes 100:00 in the schedule, "
     + "but 50:00 on the controller{use_timed}\n"
     + "  5 | cool to 466C in 100h\n"
-  with_tool(() => {
-    write_file("anneal.kiln", anneal)
-    expect run_command("--controller C anneal.kiln")
-      == CommandResult { stdout: table, stderr: warning }
-  })
+  expect run_kiln("--controller C anneal.kiln", anneal) == printed(table, warning)
 }
 
 test "a short step that becomes an hour gets a warning, and a hold doesn't" with scenarios {
@@ -414,10 +351,7 @@ test "a short step that becomes an hour gets a warning, and a hold doesn't" with
   warning = "<stdin>:6: warning: this step takes 0:10 in the schedule, "
     + "but 1:00 on the controller{use_timed}\n"
     + "  6 | ramp to 1222.6C in 10min\n"
-  with_tool(() => {
-    expect run_command("--controller C -", input: input)
-      == CommandResult { stdout: table, stderr: warning }
-  })
+  expect run_kiln("--controller C -", input) == printed(table, warning)
 }
 
 test "a step that's off by exactly a tenth, or five minutes, gets no warning" with scenarios {
@@ -442,40 +376,29 @@ test "a step that's off by exactly a tenth, or five minutes, gets no warning" wi
     + "<stdin>:8: warning: this step takes 0:24 in the schedule, "
     + "but 0:30 on the controller{use_timed}\n"
     + "  8 | ramp to 427.6C at 2C/h\n"
-  with_tool(() => {
-    expect run_command("--controller C -", input: input)
-      == CommandResult { stdout: table, stderr: warnings }
-  })
+  expect run_kiln("--controller C -", input) == printed(table, warnings)
 }
 
 test "a timed step that a limit makes much longer gets a warning too" with scenarios {
   input = limits.replace("300C/h", "3C/h") + "start at 20.49C\nramp to 20.5C at 3C/h\t# nudge"
   warning = "<stdin>:5: warning: this step takes 0:00 in the schedule, but 0:20 on the controller\n"
     + "  5 | ramp to 20.5C at 3C/h # nudge\n"
-  with_tool(() => {
-    warned = run_command("--controller C --timed -", input: input)
-    expect warned.exit_code == 0 and warned.stderr == warning
-  })
+  warned = run_kiln("--controller C --timed -", input)
+  expect warned.exit_code == 0 and warned.stderr == warning
 }
 
 test "a program that can't be written has no warning" with scenarios {
-  with_tool(() => {
-    write_file("anneal.kiln", anneal)
-    process = start_command("--controller C anneal.kiln")
-    process.close_output()
-    expect process.wait_for_exit(1m) == 3 and not process.stderr().contains("warning")
-  })
+  ran = run_with_output_closed("--controller C anneal.kiln", anneal)
+  expect ran.exit_code == 3 and not ran.stderr.contains("warning")
 }
 
 test "a curve, a rejection or a program that keeps the time has no warning" with scenarios {
-  with_tool(() => {
-    accepted = run_command(each("-", "--controller C --timed -"), input: anneal)
-    expect accepted.exit_code == 0 and accepted.stderr == ""
+  accepted = run_kiln(each("-", "--controller C --timed -"), anneal)
+  expect accepted.exit_code == 0 and accepted.stderr == ""
 
-    last = each("cool to 400C at 0.4C/h", "cool to 500C in 1h")
-    rejected = run_command("--controller C -", input: anneal + last)
-    expect rejected.exit_code == 1 and not rejected.stderr.contains("warning")
-  })
+  last = each("cool to 400C at 0.4C/h", "cool to 500C in 1h")
+  refused = run_kiln("--controller C -", anneal + last)
+  expect refused.exit_code == 1 and not refused.stderr.contains("warning")
 }
 
 // From 20°C, by one degree in 20 seconds at each step.
@@ -500,22 +423,16 @@ test "short steps that triple a firing get one warning, with no line" with scena
     """
   warning = "log.kiln: warning: the whole firing takes 0:03 in the schedule, "
     + "but 0:10 on the controller\n"
-  with_tool(() => {
-    write_file("log.kiln", short_steps(10))
-    expect run_command("--controller C --timed log.kiln")
-      == CommandResult { stdout: table, stderr: warning }
+  expect run_kiln("--controller C --timed log.kiln", short_steps(10)) == printed(table, warning)
 
-    expect run_command("--controller C --timed -", input: short_steps(580)).stderr
-      .ends_with("takes 3:13 in the schedule, but 9:40 on the controller\n")
-  })
+  expect run_kiln("--controller C --timed -", short_steps(580)).stderr
+    .ends_with("takes 3:13 in the schedule, but 9:40 on the controller\n")
 }
 
 test "the whole firing gets no warning if a step has one" with scenarios {
   input = short_steps(20) + "ramp to 40.4C in 1min\nramp to 40.6C in 2min"
-  with_tool(() => {
-    warnings = run_command("--controller C -", input: input).stderr.lines()
-    expect warnings.size == 2 and warnings[0].starts_with("<stdin>:25: warning: this step ")
-  })
+  warnings = run_kiln("--controller C -", input).stderr.lines()
+  expect warnings.size == 2 and warnings[0].starts_with("<stdin>:25: warning: this step ")
 }
 
 test "the whole firing's time has its holds, and is rounded once" with scenarios {
@@ -531,10 +448,8 @@ test "the whole firing's time has its holds, and is rounded once" with scenarios
     ),
   )
   warning = "<stdin>: warning: the whole firing takes {times} on the controller\n"
-  with_tool(() => {
-    ran = run_command("--controller C --timed -", input: short_steps(20) + holds)
-    expect ran.exit_code == 0 and ran.stderr == if times == "" { "" } else { warning }
-  })
+  ran = run_kiln("--controller C --timed -", short_steps(20) + holds)
+  expect ran.exit_code == 0 and ran.stderr == if times == "" { "" } else { warning }
 }
 
 const temperature_first = "can't add a temperature to a temperature difference; "
@@ -545,11 +460,9 @@ test "a difference plus a temperature is rejected, however they're written" with
     ("let peak = 1200C", "ramp to peak - 100F + 20C at 100C/h"),
     ("let drop = delta 50C", "let peak = drop + 2100F"),
   )
-  with_tool(() => {
-    write_file("named.kiln", limits + "{named}\n{line}\nramp to 1000C at 100C/h\n")
-    expect run_command("named.kiln")
-      == CommandResult { exit_code: 1, stderr: "named.kiln:5: {temperature_first}\n  5 | {line}\n" }
-  })
+  input = limits + "{named}\n{line}\nramp to 1000C at 100C/h\n"
+  expect run_kiln("named.kiln", input)
+    == rejected("named.kiln:5: {temperature_first}\n  5 | {line}\n")
 }
 
 test "a true difference can be added or subtracted, however it's written" with scenarios {
@@ -566,9 +479,7 @@ test "a true difference can be added or subtracted, however it's written" with s
           3   180  1440  0:00    15:44
 
     """
-  with_tool(() => {
-    expect run_command("--controller F -", input: input) == CommandResult { stdout: table }
-  })
+  expect run_kiln("--controller F -", input) == printed(table)
 }
 
 test "a rate that comes to 0 for being under a half doesn't show as a half" with scenarios {
@@ -576,9 +487,6 @@ test "a rate that comes to 0 for being under a half doesn't show as a half" with
     + "{use_timed}\n"
     + "  5 | cool to 466C in 101h\n"
   input = anneal.replace("100h", "101h")
-  with_tool(() => {
-    expect run_command("--controller C -", input: input)
-      == CommandResult { exit_code: 1, stderr: message }
-    expect run_command("-", input: input).stdout.ends_with("at 0.5°C/h (0.9°F/h)\n")
-  })
+  expect run_kiln("--controller C -", input) == rejected(message)
+  expect run_kiln("-", input).stdout.ends_with("at 0.5°C/h (0.9°F/h)\n")
 }
