@@ -4,7 +4,7 @@
 import big { Integer }
 import server/scenarios { CommandResult, run_command }
 import ./controller { Controller, Program }
-import ./fixtures
+import ./fixtures { use_timed }
 import ./main
 import ./report
 import ./schedule
@@ -459,8 +459,6 @@ test "a line that's among the limits is judged as the model says" (opening: Open
 }
 
 // The rest is about a controller's program.
-
-const use_timed = "; if the controller takes a time for each ramp, use `--timed`"
 
 // The nearest minute to a sum of fractions of an hour.
 fn summed_minutes(fractions: [(Int, Int)]) -> Int {
