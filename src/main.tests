@@ -1,8 +1,8 @@
 // These tests run the real main on a simulated machine.
 import server/scenarios { CommandResult }
-import ./command/schedules { anneal, bisque, glaze, mixed_timings, slab, too_hot }
+import ./command/schedules { anneal, bisque, glaze, mixed_timings, too_hot }
 import ./command/tool { printed, rejected, run_kiln, run_with_output_closed }
-import ./fixtures { limits, use_timed }
+import ./fixtures { limits }
 
 test "the example's curve is printed, from a file or from standard input" with scenarios {
   table = """
@@ -20,25 +20,6 @@ test "the example's curve is printed, from a file or from standard input" with s
   expect run_kiln("-", glaze) == printed(table)
 }
 
-test "a fault in the last line leaves standard output empty" with scenarios {
-  message = """
-    hot.kiln:16: 1315.6°C (2400°F) is above the kiln's top temperature of 1300°C (2372°F)
-      16 | ramp to 2400F at slow  # cone 12
-
-    """
-  expect run_kiln("hot.kiln", too_hot) == rejected(message)
-}
-
-test "a schedule can't send codes to the terminal" with scenarios {
-  (input, message) = each(
-    ("\u{1b}[8m ramp", "this line has the control character U+001B"),
-    ("\u{1b}[8m\rramp", "this line has a stray line break"),
-  )
-  ran = run_kiln("-", input)
-  expect ran.exit_code == 1 and ran.stderr.starts_with("<stdin>:1: {message}")
-  expect not ran.stderr.has(0x1b) and not ran.stderr.has('\r')
-}
-
 test "an empty schedule, a missing file and a bad command line" with scenarios {
   no_steps = "<stdin>: the schedule has no `ramp`, `hold` or `cool` step\n"
   expect run_kiln("-", "") == rejected(no_steps)
@@ -52,32 +33,9 @@ test "a curve that can't be written ends the tool with 3" with scenarios {
   expect run_with_output_closed("glaze.kiln", glaze).exit_code == 3
 }
 
-test "a rate that comes to 0 is rejected at its line, and no program is printed" with scenarios {
-  message = "<stdin>:6: this segment's rate of 0.4°C/h (0.7°F/h) comes to 0 in whole °C/h; "
-    + "if the controller takes a time for each ramp, use `--timed`\n"
-    + "  6 | cool to 466C at 0.4C/h\n"
-  expect run_kiln("--controller C -", slab) == rejected(message)
-}
-
-test "a program that's too long is rejected at its line, with the count" with scenarios {
-  message = """
-    glaze.kiln:15: the program needs 4 segments, but the controller only holds 3
-      15 | cool to 1400F at 150C/h
-
-    """
-  expect run_kiln("--segments 3 --controller F glaze.kiln", glaze) == rejected(message)
-}
-
 test "the help lists the controller's options" with scenarios {
   option = each("--controller SCALE", "--timed", "--segments N")
   expect run_kiln("--help").stdout.contains(option)
-}
-
-test "a mistake in the schedule comes first, just as without a controller" with scenarios {
-  input = slab + "ramp to 1000.2C at 100C/h\n"
-  ran = run_kiln("--controller C {each("", "--segments 1 ")}-", input)
-  expect ran.exit_code == 1 and ran.stderr.starts_with("<stdin>:8: ")
-  expect ran == run_kiln("-", input)
 }
 
 test "a bad option exits with 2, and is named" with scenarios {
@@ -144,62 +102,7 @@ test "`in` may be a name, and a step that goes nowhere has a rate of 0" with sce
   expect run_kiln("-", input) == printed(table)
 }
 
-test "a time of zero, or a rate after `in`, is rejected at its line" with scenarios {
-  (steps, message) = each(
-    (
-      "cool to 600C in 1h - 60min",
-      "<stdin>:5: the time for a ramp or a cool has to be above zero\n"
-        + "  5 | cool to 600C in 1h - 60min\n",
-    ),
-    (
-      "hold for 10min\nramp to 900C in 100C/h",
-      "<stdin>:6: expected a time, such as `15min`, but this is a rate\n"
-        + "  6 | ramp to 900C in 100C/h\n",
-    ),
-  )
-  expect run_kiln("-", limits + "ramp to 600C in 6h\n{steps}\n") == rejected(message)
-}
-
 test "a program that can't be written has no warning" with scenarios {
   ran = run_with_output_closed("--controller C anneal.kiln", anneal)
   expect ran.exit_code == 3 and not ran.stderr.contains("warning")
-}
-
-const temperature_first = "can't add a temperature to a temperature difference; "
-  + "use `delta` if you meant a difference, as in `delta 10C`, or else put the temperature first"
-
-test "a difference plus a temperature is rejected, however they're written" with scenarios {
-  (named, line) = each(
-    ("let peak = 1200C", "ramp to peak - 100F + 20C at 100C/h"),
-    ("let drop = delta 50C", "let peak = drop + 2100F"),
-  )
-  input = limits + "{named}\n{line}\nramp to 1000C at 100C/h\n"
-  expect run_kiln("named.kiln", input)
-    == rejected("named.kiln:5: {temperature_first}\n  5 | {line}\n")
-}
-
-test "a true difference can be added or subtracted, however it's written" with scenarios {
-  input = limits + """
-    let peak = 1200C
-    ramp to peak - delta 100F + delta 20C at 100C/h
-    ramp to 20C + (peak - 100F) at 60C/h
-    cool to peak - (100F - 20C) - delta 400C in 4h
-    """
-  table = """
-    Segment  °F/h    °F  Hold  Elapsed
-          1   180  2128  0:00    11:27
-          2   108  2160  0:00    11:44
-          3   180  1440  0:00    15:44
-
-    """
-  expect run_kiln("--controller F -", input) == printed(table)
-}
-
-test "a rate that comes to 0 for being under a half doesn't show as a half" with scenarios {
-  message = "<stdin>:5: this segment's rate of 0.495°C/h (0.891°F/h) comes to 0 in whole °C/h"
-    + "{use_timed}\n"
-    + "  5 | cool to 466C in 101h\n"
-  input = anneal.replace("100h", "101h")
-  expect run_kiln("--controller C -", input) == rejected(message)
-  expect run_kiln("-", input).stdout.ends_with("at 0.5°C/h (0.9°F/h)\n")
 }

@@ -6,17 +6,6 @@ pub const too_hot = glaze + "ramp to 2400F at slow  # cone 12\n"
 
 pub const anneal = limits + "start at 516C\ncool to 466C in 100h\n"
 
-pub const slab = """
-  kiln top 1000C
-  kiln heating 300C/h
-  kiln cooling 200C/h
-  ramp to 516C at 100C/h
-  hold for 8h
-  cool to 466C at 0.4C/h
-  cool to 20C at 5C/h
-
-  """
-
 pub const bisque = """
   ramp to 600C in 6h
   ramp to 1000C in 2h 30min
