@@ -1,24 +1,7 @@
-// These tests run the real main on a simulated machine.
+// The command line, and opening its file. The other tests of the whole command are in command/.
 import server/scenarios { CommandResult }
-import ./command/schedules { anneal, bisque, glaze, mixed_timings, too_hot }
-import ./command/tool { printed, rejected, run_kiln, run_with_output_closed }
-import ./fixtures { limits }
-
-test "the example's curve is printed, from a file or from standard input" with scenarios {
-  table = """
-     Elapsed      °C      °F  After
-     0:00:00    20.0    68.0  start
-     1:24:27   104.4   220.0  ramp at 60°C/h (108°F/h)
-     1:54:27   104.4   220.0  hold for 0:30:00
-     7:08:30  1122.2  2052.0  ramp at 194.4°C/h (350°F/h)
-     8:48:30  1222.2  2232.0  ramp at 60°C/h (108°F/h)
-     8:58:30  1222.2  2232.0  hold for 0:10:00
-    12:03:23   760.0  1400.0  cool at 150°C/h (270°F/h)
-
-    """
-  expect run_kiln("glaze.kiln", glaze) == printed(table)
-  expect run_kiln("-", glaze) == printed(table)
-}
+import ./command/schedules { too_hot }
+import ./command/tool { rejected, run_kiln }
 
 test "an empty schedule, a missing file and a bad command line" with scenarios {
   no_steps = "<stdin>: the schedule has no `ramp`, `hold` or `cool` step\n"
@@ -27,10 +10,6 @@ test "an empty schedule, a missing file and a bad command line" with scenarios {
     == CommandResult { exit_code: 2, stderr: "kiln: \"x\": no such file or folder\n" }
   expect run_kiln("").exit_code == 2
   expect run_kiln("--help").stdout.contains("usage")
-}
-
-test "a curve that can't be written ends the tool with 3" with scenarios {
-  expect run_with_output_closed("glaze.kiln", glaze).exit_code == 3
 }
 
 test "the help lists the controller's options" with scenarios {
@@ -53,56 +32,4 @@ test "a bad option exits with 2, and is named" with scenarios {
   )
   refused = run_kiln("hot.kiln {options}", too_hot)
   expect refused.exit_code == 2 and refused.stdout == "" and refused.stderr.contains(message)
-}
-
-test "a program that can't be written ends the tool with 3" with scenarios {
-  expect run_with_output_closed("--controller C glaze.kiln", glaze).exit_code == 3
-}
-
-test "a step that's given a time shows that time and its rate" with scenarios {
-  table = """
-     Elapsed      °C      °F  After
-     0:00:00    20.0    68.0  start
-     6:00:00   600.0  1112.0  ramp in 6:00:00 at 96.7°C/h (174°F/h)
-     8:30:00  1000.0  1832.0  ramp in 2:30:00 at 160°C/h (288°F/h)
-     8:45:00  1000.0  1832.0  hold for 0:15:00
-    15:45:00   500.0   932.0  cool in 7:00:00 at 71.4°C/h (128.6°F/h)
-
-    """
-  expect run_kiln("-", limits + bisque) == printed(table)
-}
-
-test "times may have names and sums, and be mixed with rates in either scale" with scenarios {
-  table = """
-     Elapsed      °C      °F  After
-     0:00:00    20.0    68.0  start
-     2:00:00   104.4   220.0  ramp in 2:00:00 at 42.2°C/h (76°F/h)
-     9:27:07  1222.2  2232.0  ramp at 150°C/h (270°F/h)
-    10:12:07  1166.7  2132.0  cool in 0:45:00 at 74.1°C/h (133.3°F/h)
-    14:42:07   760.0  1400.0  cool in 4:30:00 at 90.4°C/h (162.7°F/h)
-
-    """
-  expect run_kiln("-", limits + mixed_timings) == printed(table)
-}
-
-test "`in` may be a name, and a step that goes nowhere has a rate of 0" with scenarios {
-  input = limits + """
-    let in = 100C
-    let wait = 1h 15min
-    ramp to in in 2h
-    cool to 212F in wait
-    """
-  table = """
-    Elapsed     °C     °F  After
-    0:00:00   20.0   68.0  start
-    2:00:00  100.0  212.0  ramp in 2:00:00 at 40°C/h (72°F/h)
-    3:15:00  100.0  212.0  cool in 1:15:00 at 0°C/h (0°F/h)
-
-    """
-  expect run_kiln("-", input) == printed(table)
-}
-
-test "a program that can't be written has no warning" with scenarios {
-  ran = run_with_output_closed("--controller C anneal.kiln", anneal)
-  expect ran.exit_code == 3 and not ran.stderr.contains("warning")
 }
