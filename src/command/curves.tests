@@ -62,3 +62,22 @@ test "`in` may be a name, and a step that goes nowhere has a rate of 0" with sce
     """
   expect run_kiln("-", input) == printed(table)
 }
+
+test "a file from Windows may meet each limit exactly, in the other scale" with scenarios {
+  input = "\u{feff}" + limits + """
+    # Each limit is met exactly, in the other scale.
+    ramp to 2372F at 9F/min
+    hold for 0s
+    cool to -4F at 360F/h
+
+    """
+  table = """
+     Elapsed      °C      °F  After
+     0:00:00    20.0    68.0  start
+     4:16:00  1300.0  2372.0  ramp at 300°C/h (540°F/h)
+     4:16:00  1300.0  2372.0  hold for 0:00:00
+    10:52:00   -20.0    -4.0  cool at 200°C/h (360°F/h)
+
+    """
+  expect run_kiln("limits.kiln", input.replace("\n", "\r\n")) == printed(table)
+}

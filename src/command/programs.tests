@@ -132,3 +132,21 @@ test "a timed program has the time that a step was given" with scenarios {
     """
   expect run_kiln("--controller F --timed -", limits + mixed_timings) == printed(table)
 }
+
+test "a timed program may open with holds, and go below zero" with scenarios {
+  input = limits + """
+    hold for 20s
+    ramp to 20.3C at 0.3C/h
+    hold for 10s
+    cool to -4.5C at 100C/h
+    hold for 5min
+
+    """
+  table = """
+    Segment  Ramp  °C  Hold  Elapsed
+          1  0:00  20  1:01     1:01
+          2  0:15  -4  0:05     1:21
+
+    """
+  expect run_kiln("--controller C --timed cold.kiln", input) == printed(table)
+}

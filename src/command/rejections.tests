@@ -24,6 +24,42 @@ test "a fault in the last line leaves standard output empty" with scenarios {
   expect run_kiln("hot.kiln", too_hot) == rejected(message)
 }
 
+test "a target that's barely above the top gets enough places to show that" with scenarios {
+  input = limits + "ramp to 1000C at 100C/h\nramp to 2372.01F at 60C/h\n"
+  message = """
+    hot.kiln:5: 1300.01°C (2372.01°F) is above the kiln's top temperature of 1300°C (2372°F)
+      5 | ramp to 2372.01F at 60C/h
+
+    """
+  expect run_kiln("hot.kiln", input) == rejected(message)
+}
+
+test "cooling toward a hotter target is rejected, counting blanks and comments" with scenarios {
+  input = limits + """
+    ramp to 500C at 100C/h
+
+    # Meant as 950C after a hotter ramp.
+    cool to 950F at 50C/h
+
+    """
+  message = """
+    <stdin>:7: can't cool from 500°C (932°F) to a hotter target, 510°C (950°F); use `ramp` to go up
+      7 | cool to 950F at 50C/h
+
+    """
+  expect run_kiln("-", input) == rejected(message)
+}
+
+test "a time that's too short for the kiln is rejected, even in a timed program" with scenarios {
+  input = limits + "ramp to 320C in 1h\nramp to 620C in 59min\n"
+  message = """
+    <stdin>:5: 305.1°C/h (549.2°F/h) is faster than the kiln's heating limit of 300°C/h (540°F/h)
+      5 | ramp to 620C in 59min
+
+    """
+  expect run_kiln("--controller C --timed -", input) == rejected(message)
+}
+
 test "a time of zero, or a rate after `in`, is rejected at its line" with scenarios {
   (steps, message) = each(
     (
@@ -71,6 +107,22 @@ test "a rate that comes to 0 for being under a half doesn't show as a half" with
   input = anneal.replace("100h", "101h")
   expect run_kiln("--controller C -", input) == rejected(message)
   expect run_kiln("-", input).stdout.ends_with("at 0.5°C/h (0.9°F/h)\n")
+}
+
+test "a rate that comes to 0 in Fahrenheit shows as under a half in that scale" with scenarios {
+  input = limits + "start at 516C\ncool to 466C at 0.46F/h\n"
+  message = "<stdin>:5: this segment's rate of 0.26°C/h (0.46°F/h) comes to 0 in whole °F/h"
+    + "{use_timed}\n"
+    + "  5 | cool to 466C at 0.46F/h\n"
+  expect run_kiln("--controller F -", input) == rejected(message)
+}
+
+test "opening holds are rejected at the first if the heating limit comes to 0" with scenarios {
+  input = limits.replace("300C/h", "0.9C/h") + "hold for 0s\nhold for 1h\ncool to 10C at 5C/h\n"
+  message = "feeble.kiln:4: this segment's rate of 0.9°C/h (1.6°F/h) comes to 0 in whole °C/h"
+    + "{use_timed}\n"
+    + "  4 | hold for 0s\n"
+  expect run_kiln("--controller C feeble.kiln", input) == rejected(message)
 }
 
 test "a program that's too long is rejected at its line, with the count" with scenarios {

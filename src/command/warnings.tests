@@ -73,6 +73,21 @@ test "a timed step that a limit makes much longer gets a warning too" with scena
   expect warned.exit_code == 0 and warned.stderr == warning
 }
 
+test "a timed step gets its warning however long the hold that follows it" with scenarios {
+  input = limits.replace("300C/h", "3C/h") + "start at 20.49C\nramp to 20.5C at 3C/h\nhold for 4h\n"
+  table = """
+    Segment  Ramp  °C  Hold  Elapsed
+          1  0:20  21  4:00     4:20
+
+    """
+  warning = """
+    nudge.kiln:5: warning: this step takes 0:00 in the schedule, but 0:20 on the controller
+      5 | ramp to 20.5C at 3C/h
+
+    """
+  expect run_kiln("--controller C --timed nudge.kiln", input) == printed(table, warning)
+}
+
 test "a curve, a rejection or a program that keeps the time has no warning" with scenarios {
   accepted = run_kiln(each("-", "--controller C --timed -"), anneal)
   expect accepted.exit_code == 0 and accepted.stderr == ""
