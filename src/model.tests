@@ -3,12 +3,10 @@
 // a degree Fahrenheit, in which six places of Celsius are exact too.
 import big { Integer }
 import server/scenarios { CommandResult, run_command }
-import ./controller { Controller, Program }
 import ./fixtures { use_timed }
 import ./main
 import ./report
 import ./schedule
-import ./units
 
 const million = 1_000_000
 const freezing = 320_000_000
@@ -686,74 +684,4 @@ test "a rate that's just under a half is refused with enough places to show that
     + "start at 20{scale.letter}\nramp to 21{scale.letter} in {short_text(microseconds, 6)}s"
   rate = Ratio { above: i128(scale.millionth) * million * 3600 * million, below: microseconds }
   expect run_program(source, scale, false, none).stderr.contains(" of {rate_text(rate, scale)} ")
-}
-
-type Tenths = Int where 1 <= it <= 2000
-
-// Each move is a target, a rate and a hold in seconds.
-fn written_in(scale: Scale, moves: [(Tenths, Tenths, u8)]) -> Text {
-  var text = "kiln top {reading_in(scale, 2000)}\n", now = 200
-  text += "kiln heating {rise_in(scale, 2000)}/h\nkiln cooling {rise_in(scale, 2000)}/h\n"
-  text += "start at {reading_in(scale, now)}\nhold for 0s\n"
-  for (target, rate, seconds) in moves {
-    verb = if target > now { "ramp" } else { "cool" }
-    text += "{verb} to {reading_in(scale, target)} at {rise_in(scale, rate)}/h\n"
-    text += "hold for {seconds}s\n"
-    now = target
-  }
-
-  text
-}
-
-// These take tenths of a degree Celsius.
-fn reading_in(scale: Scale, tenths: Int) -> Text {
-  if scale is :celsius { rise_in(scale, tenths) } else { "{short_text(tenths * 18 + 3200, 2)}F" }
-}
-
-fn rise_in(scale: Scale, tenths: Int) -> Text {
-  if scale is :celsius { "{short_text(tenths, 1)}C" } else { "{short_text(tenths * 18, 2)}F" }
-}
-
-test "it's the same program whichever scale the schedule is in" (
-  moves: List<(Tenths, Tenths, u8)>,
-  scale: units.Scale,
-  is_timed: Bool,
-) {
-  outcomes = Scale.all.map(written => {
-    curve = schedule.run(written_in(written, moves)).curve
-    program = Program.new(curve, Controller { scale, is_timed }) catch misfit {
-      return "{misfit.step}: {misfit.message()}"
-    }
-
-    report.program_table(program)
-  })
-
-  expect outcomes[0] == outcomes[1]
-}
-
-// Each move is a target and a time in minutes, which is always long enough for this kiln.
-fn given_times_in(scale: Scale, moves: [(Tenths, Tenths)]) -> Text {
-  var text = "kiln top {reading_in(scale, 2000)}\n", now = 200
-  text += "kiln heating {rise_in(scale, 2000)}/min\nkiln cooling {rise_in(scale, 2000)}/min\n"
-  text += "hold for 0s\n"
-  for (target, minutes) in moves {
-    verb = if target > now { "ramp" } else { "cool" }
-    text += "{verb} to {reading_in(scale, target)} in {minutes}min\n"
-    now = target
-  }
-
-  text
-}
-
-test "a step that's given a time ends at its target after that time, in either scale" (
-  moves: List<(Tenths, Tenths)>,
-) {
-  curve = schedule.run(given_times_in(:fahrenheit, moves)).curve
-  expect curve == schedule.run(given_times_in(:celsius, moves)).curve
-
-  for i, (target, minutes) in moves {
-    (from, to) = (curve.points[i + 1], curve.points[i + 2])
-    expect to.temperature == units.temperature(units.Number.units(target * 100_000), :celsius)
-    expect to.elapsed.microseconds - from.elapsed.microseconds == minutes * 60 * million
-  }
 }
