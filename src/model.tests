@@ -18,10 +18,10 @@ table Scale  | letter: Str | millionth: Int | zero: Int {
   fahrenheit | "F"         | 10             | 0
 }
 
-table Unit | word: Str | per_hour: Int {
-  hour     | "h"       | 1
+table Unit | word: Str | seconds: Int {
+  hour     | "h"       | 3600
   minute   | "min"     | 60
-  second   | "s"       | 3600
+  second   | "s"       | 1
 }
 
 // With only a few of these, a value is often at another one, or on either side of it.
@@ -98,16 +98,21 @@ data Fault { line_number: Int, reasons: List<Text> }
 // A rate of `above / below` an hour.
 data Ratio { above: i128, below: Int = 1 }
 
-// A step takes `length / per_hour` hours.
-data Taken {
-  line_number: Int,
-  verb: Text,
-  from: Int,
-  to: Int,
-  rate: Ratio,
-  length: Int,
-  per_hour: Int,
+// A time of exactly `above / below` hours.
+data ExactTime { above: Int, below: Int }
+
+fn ExactTime.of_microseconds(count: Int) -> ExactTime {
+  ExactTime { above: count, below: 3600 * million }
 }
+
+fn ExactTime.of_minutes(count: Int) -> ExactTime { ExactTime { above: count, below: 60 } }
+
+fn ExactTime.to_cover(distance: Int, per_hour: Int) -> ExactTime {
+  ExactTime { above: distance, below: per_hour }
+}
+
+// A step that the kiln has taken.
+data Taken { line_number: Int, verb: Text, from: Int, to: Int, rate: Ratio, time: ExactTime }
 
 type Model {
   lines: List<Text> = [],
@@ -215,7 +220,7 @@ fn Model.rate(edit self, speed: Speed, spelling: Spelling) -> Quantity {
     :through_let => @name_for(plain)
   }
 
-  Quantity { text, worth: millionths * scale.millionth * per.per_hour }
+  Quantity { text, worth: millionths * scale.millionth * (3600 / per.seconds) }
 }
 
 // It's worth so many microseconds.
@@ -236,7 +241,7 @@ fn Model.time(edit self, span: Span, spelling: Spelling, distance: Int) -> Quant
     :through_let => @name_for(plain)
   }
 
-  Quantity { text, worth: millionths * (3600 / unit.per_hour) }
+  Quantity { text, worth: millionths * unit.seconds }
 }
 
 fn Model.add(edit self, move: Move) {
@@ -278,10 +283,10 @@ fn Model.add(edit self, move: Move) {
     }
     :hold(whole, part, unit) => {
       millionths = Int(whole) * million + part.millionths
-      microseconds = millionths * 3600 / unit.per_hour
+      microseconds = millionths * unit.seconds
       @begin()
       @require_that(microseconds >= 0, "less than no time")
-      @note_step("hold", @now, Ratio { above: 0 }, microseconds, 3600 * million)
+      @note_step("hold", @now, Ratio { above: 0 }, ExactTime.of_microseconds(microseconds))
       @arrive(microseconds, @now, "hold for {clock_text(max(microseconds, 0))}")
       "hold for {short_text(millionths, 6)}{unit.word}  # soak"
     }
@@ -336,7 +341,7 @@ fn Model.travel_at(edit self, verb: Str, to: Int, per_hour: Int) {
   if @fault is not none { return }
 
   rounded_up = (i128((to - @now).abs()) * 3600 * million + per_hour - 1) / per_hour
-  @note_step(verb, to, rate, (to - @now).abs(), per_hour)
+  @note_step(verb, to, rate, ExactTime.to_cover((to - @now).abs(), per_hour))
   @arrive(rounded_up, to, "{verb} at {rate_text(rate)}")
 }
 
@@ -346,12 +351,12 @@ fn Model.travel_in(edit self, verb: Str, to: Int, microseconds: Int) {
   @require_that(microseconds > 0, "the time for a ramp or a cool has to be above zero")
   if @fault is not none { return }
 
-  @note_step(verb, to, rate, microseconds, 3600 * million)
+  @note_step(verb, to, rate, ExactTime.of_microseconds(microseconds))
   @arrive(microseconds, to, "{verb} in {clock_text(microseconds)} at {rate_text(rate)}")
 }
 
-fn Model.note_step(edit self, verb: Str, to: Int, rate: Ratio, length: Int, per_hour: Int) {
-  @steps.push(Taken { line_number: @lines.size + 1, verb, from: @now, to, rate, length, per_hour })
+fn Model.note_step(edit self, verb: Str, to: Int, rate: Ratio, time: ExactTime) {
+  @steps.push(Taken { line_number: @lines.size + 1, verb, from: @now, to, rate, time })
 }
 
 fn Model.arrive(edit self, microseconds: i128, at: Int, description: Str) {
@@ -458,12 +463,12 @@ test "a line that's among the limits is judged as the model says" (opening: Open
 
 // The rest is about a controller's program.
 
-// The nearest minute to a sum of fractions of an hour.
-fn summed_minutes(fractions: [(Int, Int)]) -> Int {
+// The nearest minute to their sum.
+fn summed_minutes(times: [ExactTime]) -> Int {
   var above = Integer.from_int(0), below = Integer.from_int(1)
-  for (length, per_hour) in fractions {
-    above = above.mul_int(per_hour).add(below.mul_int(length))
-    below = below.mul_int(per_hour)
+  for time in times {
+    above = above.mul_int(time.below).add(below.mul_int(time.above))
+    below = below.mul_int(time.below)
   }
 
   above.mul_int(60).div_rounded(below, :half_up)?.to_int() else panic("it fits")
@@ -480,13 +485,13 @@ fn Model.whole_degree(self, worth: Int, scale: Scale) -> Int {
 }
 
 // `lead` is the ramp or the cool, which opening holds don't have.
-data Group { line_number: Int, lead: Taken?, holds: List<(Int, Int)> = [] }
+data Group { line_number: Int, lead: Taken?, holds: List<ExactTime> = [] }
 
 fn Model.groups(self, scale: Scale) -> List<Group> {
   var groups: List<Group> = [Group { line_number: @steps[0].line_number, lead: none }]
   for step in @steps {
     if @whole_degree(step.from, scale) == @whole_degree(step.to, scale) {
-      groups[groups.size - 1].holds.push((step.length, step.per_hour))
+      groups[groups.size - 1].holds.push(step.time)
     } else {
       groups.push(Group { line_number: step.line_number, lead: step })
     }
@@ -515,7 +520,7 @@ fn Model.program(self, scale: Scale, is_timed: Bool, capacity: Int?) -> CommandR
   if is_timed { rows[0][1] = "Ramp" }
 
   groups = @groups(scale)
-  var now = @whole_degree(@steps[0].from, scale), times = List<(Int, Int)>(), stderr = ""
+  var now = @whole_degree(@steps[0].from, scale), times = List<ExactTime>(), stderr = ""
   for index, Group { line_number, lead, holds } in groups {
     if capacity is some(most) and index + 1 > most {
       fail Fault { line_number, reasons: ["needs {groups.size} segments"] }
@@ -526,17 +531,13 @@ fn Model.program(self, scale: Scale, is_timed: Bool, capacity: Int?) -> CommandR
     is_cool = lead is some(step) and step.verb == "cool"
     limit = (if is_cool { @cooling } else { @heating }) else panic("it's declared")
     pace = if is_timed {
-      var minutes = if lead is some(step) {
-        summed_minutes([(step.length, step.per_hour)])
-      } else {
-        0
-      }
+      var minutes = if lead is some(step) { summed_minutes([step.time]) } else { 0 }
 
       if distance * one * 60 > i128(limit) * minutes {
         minutes = (distance * one * 60).ceil_div(limit)
       }
 
-      times.push((minutes, 60))
+      times.push(ExactTime.of_minutes(minutes))
       minutes_text(minutes)
     } else {
       exact = lead?.rate else Ratio { above: limit }
@@ -547,13 +548,13 @@ fn Model.program(self, scale: Scale, is_timed: Bool, capacity: Int?) -> CommandR
         fail Fault { line_number, reasons: [reason] }
       }
 
-      times.push((distance, rate))
+      times.push(ExactTime.to_cover(distance, rate))
       "{rate}"
     }
 
     if lead is some(step) {
       its = summed_minutes(times.last_items(1))
-      mine = summed_minutes([(step.length, step.per_hour)])
+      mine = summed_minutes([step.time])
       if is_far(its, mine) {
         stderr += "<stdin>:{line_number}: warning: this step {both_times(its, mine)}"
         if not is_timed { stderr += use_timed }
@@ -562,14 +563,14 @@ fn Model.program(self, scale: Scale, is_timed: Bool, capacity: Int?) -> CommandR
     }
 
     hold = summed_minutes(holds)
-    times.push((hold, 60))
+    times.push(ExactTime.of_minutes(hold))
     end = summed_minutes(times)
     rows.push(["{index + 1}", pace, "{target}", minutes_text(hold), minutes_text(end)])
     now = target
   }
 
   its_total = summed_minutes(times)
-  my_total = summed_minutes(@steps.map(step => (step.length, step.per_hour)))
+  my_total = summed_minutes(@steps.map(step => step.time))
   if stderr == "" and is_far(its_total, my_total) {
     stderr = "<stdin>: warning: the whole firing {both_times(its_total, my_total)}\n"
   }
