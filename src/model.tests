@@ -2,9 +2,9 @@
 // shares no code with the program. The model holds every temperature and rate in ten-millionths of
 // a degree Fahrenheit, in which six places of Celsius are exact too.
 import big { Integer }
-import server/scenarios { CommandResult, run_command }
+import server/scenarios { CommandResult }
+import ./command/tool { printed, run_kiln }
 import ./fixtures { use_timed }
-import ./main
 import ./report
 import ./schedule
 
@@ -370,17 +370,22 @@ fn Model.arrive(edit self, microseconds: i128, at: Int, description: Str) {
   @rows.push([clock_text(@microseconds), celsius, fahrenheit, description])
 }
 
-fn Model.table_text(self) -> Text {
-  heading: List<List<Text>> = [["Elapsed", "°C", "°F", "After"]]
-  rows = heading + @rows
-  widths = List.filled_by(3, column => rows.map(row => row[column].char_count()).max() else 0)
+// The first `count` columns are lined up on the right, and any others are left as they are.
+fn lined_up(rows: [List<Text>], count: Size) -> Text {
+  widths = List.filled_by(count, column => rows.map(row => row[column].char_count()).max() else 0)
   var text = ""
   for row in rows {
-    for column, width in widths { text += "{row[column].pad_start(width)}  " }
-    text += "{row[3]}\n"
+    var cells = copy row
+    for column, width in widths { cells[column] = cells[column].pad_start(width) }
+    text += cells.join("  ") + "\n"
   }
 
   text
+}
+
+fn Model.table_text(self) -> Text {
+  heading: List<List<Text>> = [["Elapsed", "°C", "°F", "After"]]
+  lined_up(heading + @rows, 3)
 }
 
 type Order = Int where 0 <= it < 6
@@ -476,21 +481,40 @@ fn summed_minutes(times: [ExactTime]) -> Int {
 
 fn minutes_text(minutes: Int) -> Text { "{minutes / 60}:{(minutes % 60).zero_pad(2)}" }
 
-fn Model.whole_degree(self, worth: Int, scale: Scale) -> Int {
+// The command line's options for a program.
+data Options { scale: Scale, is_timed: Bool, capacity: Int? }
+
+fn Options.arguments(self) -> Text {
+  var text = "--controller {@scale.letter}"
+  if @is_timed { text += " --timed" }
+  if @capacity is some(most) { text += " --segments {most}" }
+  text
+}
+
+// The steps that make one segment. `lead` is the ramp or the cool, which opening holds don't have.
+data Group { line_number: Int, lead: Taken?, holds: List<ExactTime> = [] }
+
+// `pace` is as it's printed, and `travel` is how long that takes to reach the target.
+data Segment { lead: Taken?, pace: Text, travel: ExactTime, target: Int, hold_minutes: Int }
+
+// What the command writes for this schedule on standard input.
+fn expected_program(model: Model, options: Options) -> CommandResult fails Fault {
+  segments = segments_of(model, options)
+  printed(program_table(segments, options), warnings(model, segments, options))
+}
+
+fn whole_degree(model: Model, worth: Int, scale: Scale) -> Int {
   one = scale.millionth * million
   var whole = (worth - scale.zero + one / 2).floor_div(one)
   while scale.zero + whole * one < absolute_zero { whole += 1 }
-  while scale.zero + whole * one > (@top else panic("it's declared")) { whole -= 1 }
+  while scale.zero + whole * one > (model.top else panic("it's declared")) { whole -= 1 }
   whole
 }
 
-// `lead` is the ramp or the cool, which opening holds don't have.
-data Group { line_number: Int, lead: Taken?, holds: List<ExactTime> = [] }
-
-fn Model.groups(self, scale: Scale) -> List<Group> {
-  var groups: List<Group> = [Group { line_number: @steps[0].line_number, lead: none }]
-  for step in @steps {
-    if @whole_degree(step.from, scale) == @whole_degree(step.to, scale) {
+fn groups_of(model: Model, scale: Scale) -> List<Group> {
+  var groups: List<Group> = [Group { line_number: model.steps[0].line_number, lead: none }]
+  for step in model.steps {
+    if whole_degree(model, step.from, scale) == whole_degree(model, step.to, scale) {
       groups[groups.size - 1].holds.push(step.time)
     } else {
       groups.push(Group { line_number: step.line_number, lead: step })
@@ -500,100 +524,105 @@ fn Model.groups(self, scale: Scale) -> List<Group> {
   groups.filter(group => group.lead is not none or summed_minutes(group.holds) > 0)
 }
 
-// Both are in minutes.
-fn is_far(its: Int, mine: Int) -> Bool {
-  slack = max(5, mine / 10)
-  not (mine - slack <= its <= mine + slack)
+fn segments_of(model: Model, options: Options) -> List<Segment> fails Fault {
+  groups = groups_of(model, options.scale)
+  start = whole_degree(model, model.steps[0].from, options.scale)
+  var segments = List<Segment>()
+  for group in groups {
+    if options.capacity is some(most) and segments.size + 1 > most {
+      fail Fault { line_number: group.line_number, reasons: ["needs {groups.size} segments"] }
+    }
+
+    segments.push(segment_for(model, group, segments.last()?.target else start, options))
+  }
+
+  segments
 }
 
-fn both_times(its: Int, mine: Int) -> Text {
+fn segment_for(model: Model, group: Group, from: Int, options: Options) -> Segment fails Fault {
+  (lead, scale) = (group.lead, options.scale)
+  target = if lead is some(step) { whole_degree(model, step.to, scale) } else { from }
+  distance = (target - from).abs()
+  is_cool = lead is some(step) and step.verb == "cool"
+  limit = (if is_cool { model.cooling } else { model.heating }) else panic("it's declared")
+  (pace, travel) = if options.is_timed {
+    minutes = whole_minutes(group, distance, limit, scale)
+    (minutes_text(minutes), ExactTime.of_minutes(minutes))
+  } else {
+    rate = whole_rate(group, limit, scale)
+    ("{rate}", ExactTime.to_cover(distance, rate))
+  }
+
+  Segment { lead, pace, travel, target, hold_minutes: summed_minutes(group.holds) }
+}
+
+fn whole_minutes(group: Group, distance: Int, limit: Int, scale: Scale) -> Int {
+  nearest = if group.lead is some(step) { summed_minutes([step.time]) } else { 0 }
+  max(nearest, (distance * scale.millionth * million * 60).ceil_div(limit))
+}
+
+fn whole_rate(group: Group, limit: Int, scale: Scale) -> Int fails Fault {
+  exact = group.lead?.rate else Ratio { above: limit }
+  var rate = exact.rounded(scale, 0)
+  if rate * scale.millionth * million > limit { rate -= 1 }
+  if rate == 0 {
+    reason = "rate of {rate_text(exact, scale)} comes to 0 in whole °{scale.letter}/h{use_timed}"
+    fail Fault { line_number: group.line_number, reasons: [reason] }
+  }
+
+  rate
+}
+
+fn elapsed_minutes(segments: [Segment]) -> Int {
+  summed_minutes(
+    segments.map(it => it.travel) + segments.map(it => ExactTime.of_minutes(it.hold_minutes))
+  )
+}
+
+fn program_table(segments: [Segment], options: Options) -> Text {
+  degrees = "°{options.scale.letter}"
+  var rows: List<List<Text>> = [["Segment", "{degrees}/h", degrees, "Hold", "Elapsed"]]
+  if options.is_timed { rows[0][1] = "Ramp" }
+  for index, segment in segments {
+    hold = minutes_text(segment.hold_minutes)
+    end = minutes_text(elapsed_minutes(segments[..index + 1]))
+    rows.push(["{index + 1}", segment.pace, "{segment.target}", hold, end])
+  }
+
+  lined_up(rows, 5)
+}
+
+fn warnings(model: Model, segments: [Segment], options: Options) -> Text {
+  var text = ""
+  for segment in segments {
+    step = segment.lead else continue
+    times = far_times(summed_minutes([segment.travel]), summed_minutes([step.time])) else continue
+    text += "<stdin>:{step.line_number}: warning: this step {times}"
+    if not options.is_timed { text += use_timed }
+    text += "\n{model.quoted(step.line_number)}"
+  }
+
+  if text != "" { return text }
+  written = summed_minutes(model.steps.map(step => step.time))
+  times = far_times(elapsed_minutes(segments), written) else return ""
+  "<stdin>: warning: the whole firing {times}\n"
+}
+
+// Words the controller's minutes and the potter's, unless they're near enough.
+fn far_times(its: Int, mine: Int) -> Text? {
+  slack = max(5, mine / 10)
+  if mine - slack <= its <= mine + slack { return none }
   "takes {minutes_text(mine)} in the schedule, but {minutes_text(its)} on the controller"
 }
 
 fn Model.quoted(self, line_number: Int) -> Text { "  {line_number} | {@lines[line_number - 1]}\n" }
 
-// What the command writes for this schedule on standard input.
-fn Model.program(self, scale: Scale, is_timed: Bool, capacity: Int?) -> CommandResult fails Fault {
-  one = scale.millionth * million
-  degrees = "°{scale.letter}"
-  var rows: List<List<Text>> = [["Segment", "{degrees}/h", degrees, "Hold", "Elapsed"]]
-  if is_timed { rows[0][1] = "Ramp" }
-
-  groups = @groups(scale)
-  var now = @whole_degree(@steps[0].from, scale), times = List<ExactTime>(), stderr = ""
-  for index, Group { line_number, lead, holds } in groups {
-    if capacity is some(most) and index + 1 > most {
-      fail Fault { line_number, reasons: ["needs {groups.size} segments"] }
-    }
-
-    target = if lead is some(step) { @whole_degree(step.to, scale) } else { now }
-    distance = (target - now).abs()
-    is_cool = lead is some(step) and step.verb == "cool"
-    limit = (if is_cool { @cooling } else { @heating }) else panic("it's declared")
-    pace = if is_timed {
-      var minutes = if lead is some(step) { summed_minutes([step.time]) } else { 0 }
-
-      if distance * one * 60 > i128(limit) * minutes {
-        minutes = (distance * one * 60).ceil_div(limit)
-      }
-
-      times.push(ExactTime.of_minutes(minutes))
-      minutes_text(minutes)
-    } else {
-      exact = lead?.rate else Ratio { above: limit }
-      var rate = exact.rounded(scale, 0)
-      if rate * one > limit { rate -= 1 }
-      if rate == 0 {
-        reason = "rate of {rate_text(exact, scale)} comes to 0 in whole {degrees}/h{use_timed}"
-        fail Fault { line_number, reasons: [reason] }
-      }
-
-      times.push(ExactTime.to_cover(distance, rate))
-      "{rate}"
-    }
-
-    if lead is some(step) {
-      its = summed_minutes(times.last_items(1))
-      mine = summed_minutes([step.time])
-      if is_far(its, mine) {
-        stderr += "<stdin>:{line_number}: warning: this step {both_times(its, mine)}"
-        if not is_timed { stderr += use_timed }
-        stderr += "\n{@quoted(line_number)}"
-      }
-    }
-
-    hold = summed_minutes(holds)
-    times.push(ExactTime.of_minutes(hold))
-    end = summed_minutes(times)
-    rows.push(["{index + 1}", pace, "{target}", minutes_text(hold), minutes_text(end)])
-    now = target
-  }
-
-  its_total = summed_minutes(times)
-  my_total = summed_minutes(@steps.map(step => step.time))
-  if stderr == "" and is_far(its_total, my_total) {
-    stderr = "<stdin>: warning: the whole firing {both_times(its_total, my_total)}\n"
-  }
-
-  widths = List.filled_by(5, column => rows.map(row => row[column].char_count()).max() else 0)
-  lines = rows.map(row => List.filled_by(5, at => row[at].pad_start(widths[at])).join("  ") + "\n")
-  CommandResult { stdout: lines.join(""), stderr }
-}
-
-fn run_program(source: Str, scale: Scale, is_timed: Bool, capacity: Int?) -> CommandResult {
-  var command = "- --controller {scale.letter}", ran = CommandResult {}
-  if is_timed { command += " --timed" }
-  if capacity is some(most) { command += " --segments {most}" }
-  scenarios.run(main.main, autostart: false, () => { ran = run_command(command, input: source) })
-  ran
-}
-
 type FewSegments = Int where 1 <= it <= 6
 
 fn expect_program_agreement(model: Model, capacity: FewSegments?) {
-  (scale, is_timed) = (each(Scale.all), each(false, true))
-  ran = run_program(model.lines.join("\n"), scale, is_timed, capacity)
-  expected = model.program(scale, is_timed, capacity) catch fault {
+  options = Options { scale: each(Scale.all), is_timed: each(false, true), capacity }
+  ran = run_kiln("- {options.arguments()}", model.lines.join("\n"))
+  expected = expected_program(model, options) catch fault {
     (message, rest) = ran.stderr.cut('\n')
     expect ran.exit_code == 1 and ran.stdout == ""
     expect message.starts_with("<stdin>:{fault.line_number}: ")
@@ -684,5 +713,6 @@ test "a rate that's just under a half is refused with enough places to show that
   source = fixtures.limits
     + "start at 20{scale.letter}\nramp to 21{scale.letter} in {short_text(microseconds, 6)}s"
   rate = Ratio { above: i128(scale.millionth) * million * 3600 * million, below: microseconds }
-  expect run_program(source, scale, false, none).stderr.contains(" of {rate_text(rate, scale)} ")
+  ran = run_kiln("- --controller {scale.letter}", source)
+  expect ran.stderr.contains(" of {rate_text(rate, scale)} ")
 }
