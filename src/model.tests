@@ -116,7 +116,7 @@ data Taken { line_number: Int, verb: Text, from: Int, to: Int, rate: Ratio, time
 
 type Model {
   lines: List<Text> = [],
-  names: Map<Name, Int> = Map(),
+  names: Map<Text, Int> = Map(),
   top: Int? = none,
   heating: Int? = none,
   cooling: Int? = none,
@@ -174,42 +174,42 @@ fn Model.require_that(edit self, is_fine: Bool, reason: Str) {
 }
 
 // Returns a new name for the value.
-fn Model.name_for(edit self, value: Str) -> Text {
-  name = "line_{@lines.size}"
-  @lines.push("let {name} = {value}")
+fn name_for(edit model: Model, value: Str) -> Text {
+  name = "line_{model.lines.size}"
+  model.end_line("let {name} = {value}")
   name
 }
 
-fn Model.temperature(edit self, target: Target, spelling: Spelling) -> Quantity {
+fn temperature(edit model: Model, target: Target, spelling: Spelling) -> Quantity {
   (millionths, scale) = match target {
     :written(heat, part, scale) => (heat.whole * million + part.millionths, scale)
-    :near_top(nudge, scale) => (((@top else @now) - scale.zero) / scale.millionth + nudge, scale)
-    :near_now(nudge, scale) => ((@now - scale.zero) / scale.millionth + nudge, scale)
-    :named(name) => {
-      @require_that(@names.has(name), "hasn't been named")
-      return Quantity { text: name.name, worth: @names.get(name) else @now }
-    }
+    :near_top(nudge, scale) =>
+      (((model.top else model.now) - scale.zero) / scale.millionth + nudge, scale)
+    :near_now(nudge, scale) => ((model.now - scale.zero) / scale.millionth + nudge, scale)
+    :named(name) => return Quantity { text: name.name, worth: model.look_up(name.name) }
   }
 
   worth = scale.zero + millionths * scale.millionth
-  @require_that(worth >= absolute_zero, "below absolute zero")
+  model.check_temperature(worth)
   plain = "{short_text(millionths, 6)}{scale.letter}"
   text = match (spelling, scale) {
     (:plain, _) => plain
     (:sum, :celsius) => "{short_text(millionths + 10 * million, 6)}C - delta 18F"
     (:sum, :fahrenheit) => "{short_text(millionths + 18 * million, 6)}F - delta 10C"
     (:nested, _) => "50F + ({plain} - 10C)"
-    (:through_let, _) => @name_for(plain)
+    (:through_let, _) => name_for(edit model, plain)
   }
 
   Quantity { text, worth }
 }
 
-fn Model.rate(edit self, speed: Speed, spelling: Spelling) -> Quantity {
+fn rate(edit model: Model, speed: Speed, spelling: Spelling) -> Quantity {
   (millionths, scale, per) = match speed {
     :written(pace, part, scale, per) => (pace.whole * million + part.millionths, scale, per)
-    :near_heating(nudge, scale) => ((@heating else 0) / scale.millionth + nudge, scale, Unit.hour)
-    :near_cooling(nudge, scale) => ((@cooling else 0) / scale.millionth + nudge, scale, Unit.hour)
+    :near_heating(nudge, scale) =>
+      ((model.heating else 0) / scale.millionth + nudge, scale, Unit.hour)
+    :near_cooling(nudge, scale) =>
+      ((model.cooling else 0) / scale.millionth + nudge, scale, Unit.hour)
   }
 
   plain = "{short_text(millionths, 6)}{scale.letter}/{per.word}"
@@ -217,18 +217,18 @@ fn Model.rate(edit self, speed: Speed, spelling: Spelling) -> Quantity {
     :plain => plain
     :sum => "{plain} + 100C/h - 3F/min"
     :nested => "1C/min - (108F/h - {plain})"
-    :through_let => @name_for(plain)
+    :through_let => name_for(edit model, plain)
   }
 
   Quantity { text, worth: millionths * scale.millionth * (3600 / per.seconds) }
 }
 
 // It's worth so many microseconds.
-fn Model.time(edit self, span: Span, spelling: Spelling, distance: Int) -> Quantity {
+fn time(edit model: Model, span: Span, spelling: Spelling, distance: Int) -> Quantity {
   (millionths, unit) = match span {
     :written(whole, part, unit) => (Int(whole) * million + part.millionths, unit)
     :near_time_at(speed, nudge) => {
-      exact = i128(distance) * 3600 * million / max(@rate(speed, :plain).worth, 1)
+      exact = i128(distance) * 3600 * million / max(rate(edit model, speed, :plain).worth, 1)
       (Int(min(exact, Int.max_value() / 2)) + nudge, Unit.second)
     }
   }
@@ -238,80 +238,116 @@ fn Model.time(edit self, span: Span, spelling: Spelling, distance: Int) -> Quant
     :plain => plain
     :sum => "{plain} + 1h 30min - 5400s"
     :nested => "1min - (60s - {plain})"
-    :through_let => @name_for(plain)
+    :through_let => name_for(edit model, plain)
   }
 
   Quantity { text, worth: millionths * unit.seconds }
 }
 
-fn Model.add(edit self, move: Move) {
+// Writes the move's lines, and tells the model what they mean.
+fn write(edit model: Model, move: Move) {
   line: Text = match move {
     :blank => ""
     :comment => "# ramp to 9999C at 9999C/h"
     :give(name, target, spelling) => {
-      value = @temperature(target, spelling)
-      @require_that(not @names.has(name), "already names")
-      @names[name] = value.worth
+      value = temperature(edit model, target, spelling)
+      model.give(name.name, value.worth)
       "let {name.name} = {value.text}"
     }
     :top(target, spelling) => {
-      top = @temperature(target, spelling)
-      @require_that(@top is none, "already been declared")
-      @top = top.worth
+      top = temperature(edit model, target, spelling)
+      model.declare_top(top.worth)
       "kiln top {top.text}"
     }
     :heating(speed, spelling) => {
-      rate = @rate(speed, spelling)
-      @require_that(@heating is none, "already been declared")
-      @require_that(rate.worth > 0, "above zero")
-      @heating = rate.worth
-      "kiln heating {rate.text}"
+      limit = rate(edit model, speed, spelling)
+      model.declare_heating(limit.worth)
+      "kiln heating {limit.text}"
     }
     :cooling(speed, spelling) => {
-      rate = @rate(speed, spelling)
-      @require_that(@cooling is none, "already been declared")
-      @require_that(rate.worth > 0, "above zero")
-      @cooling = rate.worth
-      "kiln cooling {rate.text}"
+      limit = rate(edit model, speed, spelling)
+      model.declare_cooling(limit.worth)
+      "kiln cooling {limit.text}"
     }
     :start(target, spelling) => {
-      start = @temperature(target, spelling)
-      @require_that(@rows.is_empty(), "only come once")
-      @now = start.worth
-      @begin()
+      start = temperature(edit model, target, spelling)
+      model.start_at(start.worth)
       "start at {start.text}"
     }
     :hold(whole, part, unit) => {
       millionths = Int(whole) * million + part.millionths
-      microseconds = millionths * unit.seconds
-      @begin()
-      @require_that(microseconds >= 0, "less than no time")
-      @note_step("hold", @now, Ratio { above: 0 }, ExactTime.of_microseconds(microseconds))
-      @arrive(microseconds, @now, "hold for {clock_text(max(microseconds, 0))}")
+      model.hold_for(millionths * unit.seconds)
       "hold for {short_text(millionths, 6)}{unit.word}  # soak"
     }
     :toward(target, a, timing, b) | :ramp(target, a, timing, b) | :cool(target, a, timing, b) => {
       // Any `let` has to be written before a fault in this line is noted, so a copy looks ahead.
-      var ahead = copy self
-      distance = (ahead.temperature(target, :plain).worth - @now).abs()
+      var ahead = copy model
+      distance = (temperature(edit ahead, target, :plain).worth - model.now).abs()
       (keyword, given) = match timing {
-        :rate(speed) => ("at", @rate(speed, b))
-        :time(span) => ("in", @time(span, b, distance))
+        :rate(speed) => ("at", rate(edit model, speed, b))
+        :time(span) => ("in", time(edit model, span, b, distance))
       }
 
-      to = @temperature(target, a)
-      is_ramp = move is :ramp(_, _, _, _) or (move is :toward(_, _, _, _) and to.worth > @now)
+      to = temperature(edit model, target, a)
+      is_ramp = move is :ramp(_, _, _, _) or (move is :toward(_, _, _, _) and to.worth > model.now)
       verb = if is_ramp { "ramp" } else { "cool" }
       match timing {
-        :rate(_) => @travel_at(verb, to.worth, given.worth)
-        :time(_) => @travel_in(verb, to.worth, given.worth)
+        :rate(_) => model.travel_at(verb, to.worth, given.worth)
+        :time(_) => model.travel_in(verb, to.worth, given.worth)
       }
 
       "{verb} to {to.text} {keyword} {given.text}"
     }
   }
 
-  @lines.push(line)
+  model.end_line(line)
+}
+
+// The calls since the last line ended were about this one.
+fn Model.end_line(edit self, line: Str) { @lines.push(line) }
+
+fn Model.check_temperature(edit self, worth: Int) {
+  @require_that(worth >= absolute_zero, "below absolute zero")
+}
+
+fn Model.look_up(edit self, name: Str) -> Int {
+  @require_that(@names.has(name), "hasn't been named")
+  @names.get(name) else @now
+}
+
+fn Model.give(edit self, name: Str, worth: Int) {
+  @require_that(not @names.has(name), "already names")
+  @names[name] = worth
+}
+
+fn Model.declare_top(edit self, top: Int) {
+  @require_that(@top is none, "already been declared")
+  @top = top
+}
+
+fn Model.declare_heating(edit self, per_hour: Int) {
+  @require_that(@heating is none, "already been declared")
+  @require_that(per_hour > 0, "above zero")
+  @heating = per_hour
+}
+
+fn Model.declare_cooling(edit self, per_hour: Int) {
+  @require_that(@cooling is none, "already been declared")
+  @require_that(per_hour > 0, "above zero")
+  @cooling = per_hour
+}
+
+fn Model.start_at(edit self, start: Int) {
+  @require_that(@rows.is_empty(), "only come once")
+  @now = start
+  @begin()
+}
+
+fn Model.hold_for(edit self, microseconds: Int) {
+  @begin()
+  @require_that(microseconds >= 0, "less than no time")
+  @note_step("hold", @now, Ratio { above: 0 }, ExactTime.of_microseconds(microseconds))
+  @arrive(microseconds, @now, "hold for {clock_text(max(microseconds, 0))}")
 }
 
 // The first row comes from `start`, or else from the first step.
@@ -414,7 +450,7 @@ fn without_bad_lines(moves: [Move]) -> Model {
   var model = Model {}
   for move in moves {
     var longer = copy model
-    longer.add(move)
+    write(edit longer, move)
     if longer.fault is none { model = longer }
   }
 
@@ -440,7 +476,7 @@ test "any schedule gives the model's curve or its first bad line" (
   moves: List<Move>,
 ) {
   var model = Model {}
-  for move in opening.moves() + moves { model.add(move) }
+  for move in opening.moves() + moves { write(edit model, move) }
   expect_agreement(model)
 }
 
@@ -455,14 +491,14 @@ test "a line that follows a valid schedule is judged as the model says" (
   last: Move,
 ) {
   var model = without_bad_lines(opening.moves() + moves)
-  model.add(last)
+  write(edit model, last)
   expect_agreement(model)
 }
 
 test "a line that's among the limits is judged as the model says" (opening: Opening, early: Move) {
   var moves = opening.moves() + [Move.hold(1, :whole, :hour)], model = Model {}
   moves.insert(each(0..3), early)
-  for move in moves { model.add(move) }
+  for move in moves { write(edit model, move) }
   expect_agreement(model)
 }
 
@@ -687,14 +723,14 @@ type Rounds = Int where 1 <= it <= 20
 test "many short steps give the model's program" (there: ShortStep, back: ShortStep, rounds: Rounds)
     with scenarios {
   var model = Model {}
-  model.add(:top(:written(:top, :whole, :celsius), :plain))
-  model.add(:heating(:written(:heating, :whole, :celsius, :hour), :plain))
-  model.add(:cooling(:written(:cooling, :whole, :celsius, :hour), :plain))
+  write(edit model, :top(:written(:top, :whole, :celsius), :plain))
+  write(edit model, :heating(:written(:heating, :whole, :celsius, :hour), :plain))
+  write(edit model, :cooling(:written(:cooling, :whole, :celsius, :hour), :plain))
   for _ in 0..rounds {
     for step in [there, back] {
       time: Timing = :time(:written(i8(step.seconds), :whole, :second))
-      model.add(:toward(:written(:room, step.target, :celsius), :plain, time, :plain))
-      if step.hold is some(seconds) { model.add(:hold(i8(seconds), :whole, :second)) }
+      write(edit model, :toward(:written(:room, step.target, :celsius), :plain, time, :plain))
+      if step.hold is some(seconds) { write(edit model, :hold(i8(seconds), :whole, :second)) }
     }
   }
 
