@@ -1,22 +1,16 @@
 // Writes generated schedules in a mix of scales, and compares what's printed with a model that
 // shares no code with the program. The model holds every temperature and rate in ten-millionths of
 // a degree Fahrenheit, in which six places of Celsius are exact too.
-import big { Integer }
 import server/scenarios { CommandResult }
 import ./command/tool { printed, run_kiln }
 import ./fixtures { use_timed }
+import ./model/curve { Fault, Model, Taken }
+import ./model/numbers {
+  ExactTime, Ratio, Scale, absolute_zero, lined_up, million, minutes_text, rate_text, short_text,
+  summed_minutes,
+}
 import ./report
 import ./schedule
-
-const million = 1_000_000
-const freezing = 320_000_000
-const absolute_zero = -4_596_700_000
-
-// `millionth` and `zero` are in the model's units.
-table Scale  | letter: Str | millionth: Int | zero: Int {
-  celsius    | "C"         | 18             | freezing
-  fahrenheit | "F"         | 10             | 0
-}
 
 table Unit | word: Str | seconds: Int {
   hour     | "h"       | 3600
@@ -91,87 +85,6 @@ type Move =
 
 // A value as the schedule writes it, and what it's worth to the model.
 data Quantity { text: Text, worth: Int }
-
-// Any of the reasons may be given, if the line has several faults.
-data Fault { line_number: Int, reasons: List<Text> }
-
-// A rate of `above / below` an hour.
-data Ratio { above: i128, below: Int = 1 }
-
-// A time of exactly `above / below` hours.
-data ExactTime { above: Int, below: Int }
-
-fn ExactTime.of_microseconds(count: Int) -> ExactTime {
-  ExactTime { above: count, below: 3600 * million }
-}
-
-fn ExactTime.of_minutes(count: Int) -> ExactTime { ExactTime { above: count, below: 60 } }
-
-fn ExactTime.to_cover(distance: Int, per_hour: Int) -> ExactTime {
-  ExactTime { above: distance, below: per_hour }
-}
-
-// A step that the kiln has taken.
-data Taken { line_number: Int, verb: Text, from: Int, to: Int, rate: Ratio, time: ExactTime }
-
-type Model {
-  lines: List<Text> = [],
-  names: Map<Text, Int> = Map(),
-  top: Int? = none,
-  heating: Int? = none,
-  cooling: Int? = none,
-  now: Int = 680_000_000,
-  microseconds: i128 = 0,
-  rows: List<List<Text>> = [],
-  steps: List<Taken> = [],
-  fault: Fault? = none,
-}
-
-fn decimal_text(units: Int, places: Int) -> Text {
-  digits = units.abs().zero_pad(places + 1)
-  point = digits.size - places
-  "{if units < 0 { "-" } else { "" }}{digits[..point]}.{digits[point..]}"
-}
-
-fn short_text(units: Int, places: Int) -> Text {
-  decimal_text(units, places).without_trailing_zeros()
-}
-
-// In units of the last place, with ties going away from zero.
-fn rounded(worth: i128, scale: Scale, places: Int, below: Int = 1) -> Int {
-  one_degree = i128(scale.millionth) * million * below
-  Int(worth.sign() * ((worth.abs() * 10.pow(places) + one_degree / 2) / one_degree))
-}
-
-fn Ratio.rounded(self, scale: Scale, places: Int) -> Int { rounded(@above, scale, places, @below) }
-
-fn Ratio.is_within(self, limit: Int?) -> Bool { @above <= i128(limit else return true) * @below }
-
-fn clock_text(microseconds: i128) -> Text {
-  seconds = Int((microseconds + million / 2) / million)
-  "{seconds / 3600}:{(seconds % 3600 / 60).zero_pad(2)}:{(seconds % 60).zero_pad(2)}"
-}
-
-// If the rate is refused for being under a half in some scale, it has to look so in that scale.
-fn rate_text(rate: Ratio, refused_in: Scale? = none) -> Text {
-  if rate.above == 0 { return "0°C/h (0°F/h)" }
-  var places = 1
-  while Scale.all.any(scale => rate.rounded(scale, places) == 0) { places += 1 }
-  if refused_in is some(scale) and rate.rounded(scale, 0) == 0 {
-    while rate.rounded(scale, places) >= i128(5) * 10.pow(places - 1) { places += 1 }
-  }
-
-  celsius = short_text(rate.rounded(:celsius, places), places)
-  "{celsius}°C/h ({short_text(rate.rounded(:fahrenheit, places), places)}°F/h)"
-}
-
-// Notes a fault in the line that's about to be written, unless an earlier line has one.
-fn Model.require_that(edit self, is_fine: Bool, reason: Str) {
-  if is_fine { return }
-  line_number = @lines.size + 1
-  if @fault is none { @fault = Fault { line_number, reasons: [] } }
-  if edit @fault is some(fault) and fault.line_number == line_number { fault.reasons.push(reason) }
-}
 
 // Returns a new name for the value.
 fn name_for(edit model: Model, value: Str) -> Text {
@@ -303,127 +216,6 @@ fn write(edit model: Model, move: Move) {
   model.end_line(line)
 }
 
-// The calls since the last line ended were about this one.
-fn Model.end_line(edit self, line: Str) { @lines.push(line) }
-
-fn Model.check_temperature(edit self, worth: Int) {
-  @require_that(worth >= absolute_zero, "below absolute zero")
-}
-
-fn Model.look_up(edit self, name: Str) -> Int {
-  @require_that(@names.has(name), "hasn't been named")
-  @names.get(name) else @now
-}
-
-fn Model.give(edit self, name: Str, worth: Int) {
-  @require_that(not @names.has(name), "already names")
-  @names[name] = worth
-}
-
-fn Model.declare_top(edit self, top: Int) {
-  @require_that(@top is none, "already been declared")
-  @top = top
-}
-
-fn Model.declare_heating(edit self, per_hour: Int) {
-  @require_that(@heating is none, "already been declared")
-  @require_that(per_hour > 0, "above zero")
-  @heating = per_hour
-}
-
-fn Model.declare_cooling(edit self, per_hour: Int) {
-  @require_that(@cooling is none, "already been declared")
-  @require_that(per_hour > 0, "above zero")
-  @cooling = per_hour
-}
-
-fn Model.start_at(edit self, start: Int) {
-  @require_that(@rows.is_empty(), "only come once")
-  @now = start
-  @begin()
-}
-
-fn Model.hold_for(edit self, microseconds: Int) {
-  @begin()
-  @require_that(microseconds >= 0, "less than no time")
-  @note_step("hold", @now, Ratio { above: 0 }, ExactTime.of_microseconds(microseconds))
-  @arrive(microseconds, @now, "hold for {clock_text(max(microseconds, 0))}")
-}
-
-// The first row comes from `start`, or else from the first step.
-fn Model.begin(edit self) {
-  if not @rows.is_empty() { return }
-  @require_that(@top is not none and @heating is not none and @cooling is not none, "be declared")
-  @require_that(@now <= (@top else @now), "top temperature")
-  @arrive(0, @now, "start")
-}
-
-fn Model.check_move(edit self, verb: Str, to: Int, rate: Ratio) {
-  @begin()
-  if verb == "ramp" {
-    @require_that(to >= @now, "colder target")
-    @require_that(to <= (@top else to), "top temperature")
-    @require_that(rate.is_within(@heating), "heating limit")
-  } else {
-    @require_that(to <= @now, "hotter target")
-    @require_that(rate.is_within(@cooling), "cooling limit")
-  }
-}
-
-fn Model.travel_at(edit self, verb: Str, to: Int, per_hour: Int) {
-  rate = Ratio { above: per_hour }
-  @check_move(verb, to, rate)
-  @require_that(per_hour > 0, "a rate has to be above zero")
-  if @fault is not none { return }
-
-  rounded_up = (i128((to - @now).abs()) * 3600 * million + per_hour - 1) / per_hour
-  @note_step(verb, to, rate, ExactTime.to_cover((to - @now).abs(), per_hour))
-  @arrive(rounded_up, to, "{verb} at {rate_text(rate)}")
-}
-
-fn Model.travel_in(edit self, verb: Str, to: Int, microseconds: Int) {
-  rate = Ratio { above: i128((to - @now).abs()) * 3600 * million, below: microseconds }
-  @check_move(verb, to, if microseconds > 0 { rate } else { Ratio { above: 0 } })
-  @require_that(microseconds > 0, "the time for a ramp or a cool has to be above zero")
-  if @fault is not none { return }
-
-  @note_step(verb, to, rate, ExactTime.of_microseconds(microseconds))
-  @arrive(microseconds, to, "{verb} in {clock_text(microseconds)} at {rate_text(rate)}")
-}
-
-fn Model.note_step(edit self, verb: Str, to: Int, rate: Ratio, time: ExactTime) {
-  @steps.push(Taken { line_number: @lines.size + 1, verb, from: @now, to, rate, time })
-}
-
-fn Model.arrive(edit self, microseconds: i128, at: Int, description: Str) {
-  @microseconds += microseconds
-  @require_that(@microseconds <= Int.max_value(), "too long")
-  if @fault is not none { return }
-
-  @now = at
-  celsius = decimal_text(rounded(at - freezing, :celsius, 1), 1)
-  fahrenheit = decimal_text(rounded(at, :fahrenheit, 1), 1)
-  @rows.push([clock_text(@microseconds), celsius, fahrenheit, description])
-}
-
-// The first `count` columns are lined up on the right, and any others are left as they are.
-fn lined_up(rows: [List<Text>], count: Size) -> Text {
-  widths = List.filled_by(count, column => rows.map(row => row[column].char_count()).max() else 0)
-  var text = ""
-  for row in rows {
-    var cells = copy row
-    for column, width in widths { cells[column] = cells[column].pad_start(width) }
-    text += cells.join("  ") + "\n"
-  }
-
-  text
-}
-
-fn Model.table_text(self) -> Text {
-  heading: List<List<Text>> = [["Elapsed", "°C", "°F", "After"]]
-  lined_up(heading + @rows, 3)
-}
-
 type Order = Int where 0 <= it < 6
 
 // The lines that a schedule begins with.
@@ -501,21 +293,6 @@ test "a line that's among the limits is judged as the model says" (opening: Open
   for move in moves { write(edit model, move) }
   expect_agreement(model)
 }
-
-// The rest is about a controller's program.
-
-// The nearest minute to their sum.
-fn summed_minutes(times: [ExactTime]) -> Int {
-  var above = Integer.from_int(0), below = Integer.from_int(1)
-  for time in times {
-    above = above.mul_int(time.below).add(below.mul_int(time.above))
-    below = below.mul_int(time.below)
-  }
-
-  above.mul_int(60).div_rounded(below, :half_up)?.to_int() else panic("it fits")
-}
-
-fn minutes_text(minutes: Int) -> Text { "{minutes / 60}:{(minutes % 60).zero_pad(2)}" }
 
 // The command line's options for a program.
 data Options { scale: Scale, is_timed: Bool, capacity: Int? }
@@ -650,8 +427,6 @@ fn far_times(its: Int, mine: Int) -> Text? {
   if mine - slack <= its <= mine + slack { return none }
   "takes {minutes_text(mine)} in the schedule, but {minutes_text(its)} on the controller"
 }
-
-fn Model.quoted(self, line_number: Int) -> Text { "  {line_number} | {@lines[line_number - 1]}\n" }
 
 type FewSegments = Int where 1 <= it <= 6
 
