@@ -1,5 +1,6 @@
 // Regroups a curve as a controller's segments, in whole degrees of one scale and whole minutes.
 // A Program can only be made here, so its rounded numbers always suit its kiln.
+import ./curve_time { minutes_for }
 import ./firing { Curve, Kiln }
 import ./hours { Hours, Total }
 import ./rounding { are_segments_for, can_keep_up, target_before, ticks_at }
@@ -229,45 +230,6 @@ fn written_rate(curve: Curve, step: Size, scale: Scale) -> Slope {
 
     // It's a segment of opening holds.
     :ramp(_, _) | :cool(_, _) | :hold(_) => curve.kiln.heating.slope()
-  }
-}
-
-// How long the steps in `from..to` take. The curve's own times won't do, as they're rounded up.
-pub fn minutes_for(curve: Curve, from: Size, to: Size) -> Int {
-  proved require from <= to <= curve.steps.size
-  claim never panics
-  claim rounding.is_nearest_minute(result, curve, from, to)
-
-  var total = Total.new()
-  for step in from..to {
-    invariant total.terms.size == step - from
-    invariant rounding.microseconds_for(curve, from, step) * 1_000_000_000
-        - (step - from) * 1_000_000_000
-      <= hours.femtoseconds_in(total.terms)
-      <= rounding.microseconds_for(curve, from, step) * 1_000_000_000
-
-    total.add(exact_time(curve, step))
-  }
-
-  Int(total.nearest_minute())
-}
-
-pub fn exact_time(curve: Curve, step: Size) -> Hours {
-  proved require step < curve.steps.size
-  spec taken = rounding.microseconds_for(curve, step, step + 1)
-  claim (taken - 1) * 1_000_000_000
-    <= result.numerator * 3_600_000_000_000_000_000 / result.denominator
-    <= taken * 1_000_000_000
-
-  match curve.steps[step] {
-    :ramp(_, :rate(rate)) | :cool(_, :rate(rate)) => Hours {
-      numerator: curve.distance(step),
-      denominator: rate.ticks_per_hour,
-    }
-    :ramp(_, :time(time)) | :cool(_, :time(time)) | :hold(time) => Hours {
-      numerator: time.microseconds,
-      denominator: units.microseconds_per_hour,
-    }
   }
 }
 

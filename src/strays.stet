@@ -1,5 +1,6 @@
 // Finds where a controller's program takes a very different time from the schedule.
 import ./controller { Program }
+import ./curve_time
 import ./firing { Curve }
 import ./rounding { are_strays_for, is_far, straying }
 
@@ -27,7 +28,7 @@ pub fn find(curve: Curve, program: Program) -> List<Stray> {
   // Otherwise it's the whole firing, just when the last `Elapsed` is far from the curve's time.
   claim if far_segments.is_empty() {
     any Program.elapsed returned ends {
-      any controller.minutes_for returned whole {
+      any curve_time.minutes_for returned whole {
         printed = ends.last() else 0
         rounding.is_nearest_minute(whole, curve, 0, curve.steps.size)
           and if is_far(printed, whole) {
@@ -43,7 +44,7 @@ pub fn find(curve: Curve, program: Program) -> List<Stray> {
   if not steps.is_empty() { return steps }
 
   times = Times {
-    written: controller.minutes_for(curve, 0, curve.steps.size),
+    written: curve_time.minutes_for(curve, 0, curve.steps.size),
     printed: program.elapsed().last() else 0,  // A program may have no segments.
   }
 
@@ -62,7 +63,7 @@ fn among_steps(curve: Curve, program: Program) -> List<Stray> {
     if program.rise(index) == 0 { continue }
 
     times = Times {
-      written: controller.exact_time(curve, segment.step).nearest_minute(),
+      written: curve_time.exact_time(curve, segment.step).nearest_minute(),
       printed: program.travel_time(index).nearest_minute(),
     }
 
