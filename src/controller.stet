@@ -4,7 +4,6 @@ import ./curve_time { minutes_for }
 import ./firing { Curve, Kiln }
 import ./hours { Hours, Total }
 import ./rounding { are_segments_for, can_keep_up, target_before, ticks_at }
-import ./show
 import ./units { Rate, Scale, Slope, Temperature }
 
 // How many segments a controller holds.
@@ -46,19 +45,6 @@ pub type Program {
 // Why the controller can't take a program, and the step that begins the segment at fault.
 pub data Misfit { step: Size, reason: Reason }
 pub type Reason = too_many(needed: Size, Capacity) | too_slow(Slope, Scale)
-
-pub const use_timed = "if the controller takes a time for each ramp, use `--timed`"
-
-pub fn Misfit.message(self) -> Text {
-  claim never panics
-
-  match @reason {
-    :too_many(needed, capacity) =>
-      "the program needs {needed} segments, but the controller only holds {capacity}"
-    :too_slow(rate, scale) => "this segment's rate of {show.slow_rate(rate, scale)} comes to 0 "
-      + "in whole °{scale.letter}/h; {use_timed}"
-  }
-}
 
 pub fn Program.new(curve: Curve, controller: Controller) -> Program fails Misfit {
   proved require curve.kiln.heating.ticks_per_hour > 0

@@ -1,4 +1,5 @@
 import ./fixtures { limits }
+import ./report
 import ./schedule
 
 const celsius = Controller { scale: :celsius }
@@ -8,7 +9,7 @@ const timed = Controller { scale: :celsius, is_timed: true }
 // Returns the segments, or else the step that's at fault and the message.
 fn outcome(source: Str, controller: Controller = celsius) -> Text {
   program = Program.new(schedule.run(source).curve, controller) catch Misfit(misfit) {
-    return "{misfit.step}: {misfit.message()}"
+    return "{misfit.step}: {report.misfit_message(misfit)}"
   }
 
   program.segments.map(it => "{pace_text(it.pace)} to {it.target} hold {it.hold}").join(", ")

@@ -106,7 +106,7 @@ fn main() -> u8 {
   accepted = schedule.run(source) catch rejection { return reject(file, rejection) }
   wanted = options.controller() else return print("curve", report.curve_table(accepted.curve))
   program = Program.new(accepted.curve, wanted) catch misfit {
-    return reject(file, accepted.step_lines[misfit.step].rejection(misfit.message()))
+    return reject(file, accepted.step_lines[misfit.step].rejection(report.misfit_message(misfit)))
   }
 
   exit_code = print("program", report.program_table(program))

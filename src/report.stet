@@ -1,11 +1,13 @@
 // The text that the command prints, for a curve, a controller's program, a warning or a rejection.
 import printf
 import unicode
-import ./controller { Program }
+import ./controller { Misfit, Program }
 import ./firing { Curve, Point, Timing }
 import ./schedule { Line, Rejection }
 import ./show
 import ./strays { Stray }
+
+const use_timed = "if the controller takes a time for each ramp, use `--timed`"
 
 // Each row is the moment when its step ends.
 pub fn curve_table(curve: Curve) -> Text {
@@ -101,6 +103,17 @@ pub fn rejection_message(file_name: Str, rejection: Rejection) -> Text {
   }
 }
 
+pub fn misfit_message(misfit: Misfit) -> Text {
+  claim never panics
+
+  match misfit.reason {
+    :too_many(needed, capacity) =>
+      "the program needs {needed} segments, but the controller only holds {capacity}"
+    :too_slow(rate, scale) => "this segment's rate of {show.slow_rate(rate, scale)} comes to 0 "
+      + "in whole °{scale.letter}/h; {use_timed}"
+  }
+}
+
 pub fn warning_message(file_name: Str, stray: Stray, step_lines: [Line], is_timed: Bool) -> Text {
   proved require stray is not :step(index, _) or index < step_lines.size
   claim never panics
@@ -108,7 +121,7 @@ pub fn warning_message(file_name: Str, stray: Stray, step_lines: [Line], is_time
   match stray {
     :step(index, times) => {
       line = step_lines[index]
-      advice = if is_timed { "" } else { "; {controller.use_timed}" }
+      advice = if is_timed { "" } else { "; {use_timed}" }
       message = "warning: this step takes {both_times(times)}{advice}"
       at_line(file_name, line.number, line.text.utf8_lossy(), message)
     }

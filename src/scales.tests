@@ -70,7 +70,7 @@ test "it's the same program whichever scale the schedule is in" (
     start = "start at {reading_in(written, room)}\n"
     curve = schedule.run(limits_in(written, "h") + start + steps_in(written, moves)).curve
     program = Program.new(curve, Controller { scale, is_timed }) catch misfit {
-      return "{misfit.step}: {misfit.message()}"
+      return "{misfit.step}: {report.misfit_message(misfit)}"
     }
 
     report.program_table(program)
