@@ -14,8 +14,13 @@ pub data Controller { scale: Scale, is_timed: Bool = false, capacity: Capacity? 
 // How a segment gets to its target: at so many degrees an hour, or in so many minutes.
 pub type Pace = per_hour(Int) | minutes(Int)
 
-// `step` is the index of the curve's step that begins it. `hold` is in minutes.
-pub data Segment { step: Size, pace: Pace, target: Int, hold: Int }
+pub data Segment {
+  step: Size,             // the index of the curve's step that begins it
+  unrounded_rate: Slope,  // what a refusal quotes, if the pace comes to 0
+  pace: Pace,
+  target: Int,
+  hold: Int,  // in minutes
+}
 
 pub type Program {
   pub readonly controller: Controller,
@@ -89,8 +94,8 @@ pub fn Program.new(curve: Curve, controller: Controller) -> Program fails Misfit
     }
 
     if segment.pace is :per_hour(0) {
-      rate = written_rate(curve, segment.step, controller.scale)
-      fail Misfit { step: segment.step, reason: :too_slow(rate, controller.scale) }
+      reason: Reason = :too_slow(segment.unrounded_rate, controller.scale)
+      fail Misfit { step: segment.step, reason }
     }
   }
 
@@ -143,7 +148,7 @@ fn segments_of(curve: Curve, controller: Controller) -> List<Segment> {
   var segments = List<Segment>(), step = next_move(curve, 0, controller.scale)
   opening_hold = minutes_for(curve, 0, step)
   if opening_hold > 0 {
-    segments.push(segment_at(curve, 0, opening_hold, controller))
+    segments.push(opening_segment(curve, opening_hold, controller))
   }
 
   while step < curve.steps.size {
@@ -152,40 +157,66 @@ fn segments_of(curve: Curve, controller: Controller) -> List<Segment> {
     invariant are_segments_for(segments, step, curve, controller)
 
     end = next_move(curve, step + 1, controller.scale)
-    segments.push(segment_at(curve, step, minutes_for(curve, step + 1, end), controller))
+    segments.push(moving_segment(curve, step, minutes_for(curve, step + 1, end), controller))
     step = end
   }
 
   segments
 }
 
-fn segment_at(curve: Curve, step: Size, hold: Int, controller: Controller) -> Segment {
-  proved require step < curve.steps.size and curve.kiln.heating.ticks_per_hour > 0
+// Holds that open the firing have no ramp or cool, so their segment "heats" to where it already is.
+fn opening_segment(curve: Curve, hold: Int, controller: Controller) -> Segment {
+  proved require curve.kiln.heating.ticks_per_hour > 0
   claim never panics
 
+  spec start = rounding.degree_at(curve, 0, controller.scale)
+  claim result.step == 0 and result.target == start and result.hold == hold
+  claim can_keep_up(curve.kiln, controller.scale, start, start, result.pace)
+  claim rounding.is_opening_pace(result.pace, curve.kiln, controller)
+
+  scale = controller.scale
+  limit = curve.kiln.heating
+  rate = limit.slope()
+  pace: Pace = if controller.is_timed {
+    :minutes(0)
+  } else {
+    :per_hour(whole_rate(rate, limit, scale))
+  }
+
+  Segment { step: 0, unrounded_rate: rate, pace, target: degree_at(curve, 0, scale), hold }
+}
+
+// The segment for a ramp or a cool that gets to another whole degree.
+fn moving_segment(curve: Curve, step: Size, hold: Int, controller: Controller) -> Segment {
   spec from = rounding.degree_at(curve, step, controller.scale)
   spec to = rounding.degree_at(curve, step + 1, controller.scale)
+  proved require step < curve.steps.size and from != to
+  claim never panics
   claim result.step == step and result.target == to and result.hold == hold
   claim can_keep_up(curve.kiln, controller.scale, from, to, result.pace)
-  claim if from == to {
-    rounding.is_opening_pace(result.pace, curve.kiln, controller)
-  } else {
-    rounding.is_pace_for(result.pace, curve, step, controller)
+  claim rounding.is_pace_for(result.pace, curve, step, controller)
+
+  prove firing.is_allowed(curve.kiln, curve.points[step].temperature, curve.steps[step])
+  (timing, limit) = match curve.steps[step] {
+    :ramp(_, timing) => (timing, curve.kiln.heating)
+    :cool(_, timing) => (timing, curve.kiln.cooling)
+    :hold(_) => never
   }
 
   scale = controller.scale
+  rate = timing.slope(curve.distance(step))
   target = degree_at(curve, step + 1, scale)
-  rise = target - degree_at(curve, step, scale)
-  limit = if rise < 0 { curve.kiln.cooling } else { curve.kiln.heating }
-  pace: Pace = if not controller.is_timed {
-    :per_hour(whole_rate(written_rate(curve, step, scale), limit, scale))
-  } else if rise == 0 {
-    :minutes(0)
+  pace: Pace = if controller.is_timed {
+    degrees = (target - degree_at(curve, step, scale)).abs()
+    spec taken = rounding.microseconds_for(curve, step, step + 1)
+    prove curve.distance(step) * 3_600_000_000 <= limit.ticks_per_hour * taken
+    prove degrees * scale.ticks_per_degree <= curve.distance(step) + 2 * scale.ticks_per_degree
+    :minutes(max(minutes_for(curve, step, step + 1), fewest_minutes(degrees, limit, scale)))
   } else {
-    :minutes(max(minutes_for(curve, step, step + 1), fewest_minutes(rise.abs(), limit, scale)))
+    :per_hour(whole_rate(rate, limit, scale))
   }
 
-  Segment { step, pace, target, hold }
+  Segment { step, unrounded_rate: rate, pace, target, hold }
 }
 
 // The first step from this one on that changes the whole degree, or else the number of steps.
@@ -204,19 +235,6 @@ fn moves(curve: Curve, step: Size, scale: Scale) -> Bool {
   proved require step < curve.steps.size
 
   degree_at(curve, step, scale) != degree_at(curve, step + 1, scale)
-}
-
-// The rate of the segment that begins at this step, before it's rounded.
-fn written_rate(curve: Curve, step: Size, scale: Scale) -> Slope {
-  proved require step < curve.steps.size
-
-  match curve.steps[step] {
-    :ramp(_, timing) | :cool(_, timing) if moves(curve, step, scale) =>
-      timing.slope(curve.distance(step))
-
-    // It's a segment of opening holds.
-    :ramp(_, _) | :cool(_, _) | :hold(_) => curve.kiln.heating.slope()
-  }
 }
 
 fn degree_at(curve: Curve, point: Size, scale: Scale) -> Int {
