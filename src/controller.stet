@@ -6,6 +6,13 @@ import ./hours { Hours, Total }
 import ./rounding { are_segments_for, can_keep_up, target_before, ticks_at }
 import ./units { Rate, Scale, Slope, Temperature }
 
+// Absolute zero is -459.67°F, and a top that's below -459°F makes that round down.
+const lowest_whole_degree = -460
+
+// No segment needs this long. A curve lasts under 154 billion minutes, which is all that a Time
+// holds. Rounding a step's ends adds under two degrees, or 1.1 billion minutes at a tick an hour.
+const most_minutes = 200_000_000_000
+
 // How many segments a controller holds.
 pub type Capacity = Int where it >= 1
 
@@ -40,9 +47,9 @@ pub type Program {
   }
 
   // They can be run.
-  claim @start >= -460
+  claim @start >= lowest_whole_degree
   claim every segment in @segments {
-    segment.target >= -460
+    segment.target >= lowest_whole_degree
       and segment.hold >= 0
       and (segment.pace is not :per_hour(rate) or rate > 0)
   }
@@ -262,9 +269,9 @@ fn whole_rate(rate: Slope, limit: Rate, scale: Scale) -> Int {
 }
 
 fn fewest_minutes(degrees: Int, limit: Rate, scale: Scale) -> Int {
-  // The answer fits, as the step is on a curve, and rounding moves each end by less than a degree.
+  // This keeps the answer inside an Int.
   proved require limit.ticks_per_hour > 0
-    and 0 <= degrees * scale.ticks_per_degree * 60 <= limit.ticks_per_hour * 200_000_000_000
+    and 0 <= degrees * scale.ticks_per_degree * 60 <= limit.ticks_per_hour * most_minutes
 
   ticks = i128(degrees) * scale.ticks_per_degree
   Int((ticks * 60).div_round(limit.ticks_per_hour, :ceiling) else never)
