@@ -92,7 +92,8 @@ fn main() -> u8 {
     io.write_stdout returned _ and schedule.run returned checked and Program.new returned program
   }
 
-  claim never uses report.warning_message except [warn]
+  claim never uses report.step_warning except [warn]
+  claim never uses report.firing_warning except [warn]
 
   // The exit code says whether the schedule was rejected, and whether its table was written.
   claim if schedule.run failed _ or Program.new failed _ { result == 1 }
@@ -123,14 +124,25 @@ fn warn(file: cli.FileOrDash, accepted: schedule.Schedule, program: Program) {
   }
 
   claim before io.print_error(message) {
-    last report.warning_message(_, stray, _, _) returned text
-      and message == text
-      and any strays.find returned found { found.get(io.print_error.calls.size) == stray }
+    any strays.find returned found {
+      found.get(io.print_error.calls.size) is some(stray) and match stray {
+        :step(index, times) => last report.step_warning(_, line, given, _) returned text
+          and message == text
+          and given == times
+          and accepted.step_lines.get(index) == line
+        :firing(times) =>
+          last report.firing_warning(_, given) returned text and message == text and given == times
+      }
+    }
   }
 
+  name = name_of(file)
   is_timed = program.controller.is_timed
   for stray in strays.find(accepted.curve, program) {
-    io.print_error(report.warning_message(name_of(file), stray, accepted.step_lines, is_timed))
+    io.print_error(match stray {
+      :step(index, times) => report.step_warning(name, accepted.step_lines[index], times, is_timed)
+      :firing(times) => report.firing_warning(name, times)
+    })
   }
 }
 

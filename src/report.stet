@@ -5,7 +5,7 @@ import ./controller { Misfit, Program }
 import ./firing { Curve, Point, Timing }
 import ./schedule { Line, Rejection }
 import ./show
-import ./strays { Stray }
+import ./strays { Times }
 
 const use_timed = "if the controller takes a time for each ramp, use `--timed`"
 
@@ -114,22 +114,21 @@ pub fn misfit_message(misfit: Misfit) -> Text {
   }
 }
 
-pub fn warning_message(file_name: Str, stray: Stray, step_lines: [Line], is_timed: Bool) -> Text {
-  proved require stray is not :step(index, _) or index < step_lines.size
+pub fn step_warning(file_name: Str, line: Line, times: Times, is_timed: Bool) -> Text {
   claim never panics
 
-  match stray {
-    :step(index, times) => {
-      line = step_lines[index]
-      advice = if is_timed { "" } else { "; {use_timed}" }
-      message = "warning: this step takes {both_times(times)}{advice}"
-      at_line(file_name, line.number, line.text.utf8_lossy(), message)
-    }
-    :firing(times) => harmless("{file_name}: warning: the whole firing takes {both_times(times)}")
-  }
+  advice = if is_timed { "" } else { "; {use_timed}" }
+  message = "warning: this step takes {both_times(times)}{advice}"
+  at_line(file_name, line.number, line.text.utf8_lossy(), message)
 }
 
-fn both_times(times: strays.Times) -> Text {
+pub fn firing_warning(file_name: Str, times: Times) -> Text {
+  claim never panics
+
+  harmless("{file_name}: warning: the whole firing takes {both_times(times)}")
+}
+
+fn both_times(times: Times) -> Text {
   "{show.hours_and_minutes(times.written)} in the schedule, "
     + "but {show.hours_and_minutes(times.printed)} on the controller"
 }
