@@ -6,7 +6,7 @@ import cli
 import io
 import ./controller { Controller, Program }
 import ./literal
-import ./report
+import ./report { Source }
 import ./schedule
 import ./strays
 
@@ -40,8 +40,8 @@ fn main() -> u8 {
   claim never uses Stdout except [io.write_stdout, cli.read, cli.report]
 
   // The schedule is all that was read, and a program is made from its curve, as the options ask.
-  claim before schedule.run(source) {
-    any io.Reader.read_all returned input { source == input }
+  claim before schedule.run(given) {
+    any io.Reader.read_all returned input { given == input }
   }
 
   claim before Program.new(curve, wanted) {
@@ -79,9 +79,7 @@ fn main() -> u8 {
     schedule.run failed _
       or any Program.new(_, _) failed misfit {
         any schedule.run(_) returned accepted {
-          accepted.step_lines.get(misfit.step) is some(line)
-            and given is :at_line(number, _, _)
-            and number == line.number
+          given is :at_line(line, _) and accepted.step_lines.get(misfit.step) == line
         }
       }
   }
@@ -95,6 +93,15 @@ fn main() -> u8 {
   claim never uses report.step_warning except [warn]
   claim never uses report.firing_warning except [warn]
 
+  // A message quotes its line from the schedule that was read.
+  claim before reject(quoted, _) {
+    any io.Reader.read_all returned input { quoted.bytes == input }
+  }
+
+  claim before warn(quoted, _, _) {
+    any io.Reader.read_all returned input { quoted.bytes == input }
+  }
+
   // The exit code says whether the schedule was rejected, and whether its table was written.
   claim if schedule.run failed _ or Program.new failed _ { result == 1 }
   claim after schedule.run(_) returned _ { io.write_stdout called or Program.new failed _ }
@@ -103,20 +110,22 @@ fn main() -> u8 {
 
   options = cli.read<Options>("kiln") catch e { return cli.report(e) }
   file = options.file
-  source = io.reader_or_stdin(file.path()).read_all() catch e { return io.report(2, "kiln: {e}") }
-  accepted = schedule.run(source) catch rejection { return reject(file, rejection) }
+  bytes = io.reader_or_stdin(file.path()).read_all() catch e { return io.report(2, "kiln: {e}") }
+  source = Source { name: name_of(file), bytes }
+  accepted = schedule.run(bytes) catch rejection { return reject(source, rejection) }
   wanted = options.controller() else return print("curve", report.curve_table(accepted.curve))
   program = Program.new(accepted.curve, wanted) catch misfit {
-    return reject(file, accepted.step_lines[misfit.step].rejection(report.misfit_message(misfit)))
+    return reject(source, :at_line(accepted.step_lines[misfit.step], report.misfit_message(misfit)))
   }
 
   exit_code = print("program", report.program_table(program))
-  if exit_code == 0 { warn(file, accepted, program) }
+  if exit_code == 0 { warn(source, accepted, program) }
   exit_code
 }
 
-fn warn(file: cli.FileOrDash, accepted: schedule.Schedule, program: Program) {
+fn warn(source: Source, accepted: schedule.Schedule, program: Program) {
   proved require every segment in program.segments { segment.step < accepted.curve.steps.size }
+  proved require every line in accepted.step_lines { line.start <= source.bytes.size }
 
   // There's one message for each stray that's found in this program, and no other.
   claim any strays.find(curve, checked) returned found {
@@ -136,18 +145,20 @@ fn warn(file: cli.FileOrDash, accepted: schedule.Schedule, program: Program) {
     }
   }
 
-  name = name_of(file)
   is_timed = program.controller.is_timed
   for stray in strays.find(accepted.curve, program) {
     io.print_error(match stray {
-      :step(index, times) => report.step_warning(name, accepted.step_lines[index], times, is_timed)
-      :firing(times) => report.firing_warning(name, times)
+      :step(index, times) =>
+        report.step_warning(source, accepted.step_lines[index], times, is_timed)
+      :firing(times) => report.firing_warning(source, times)
     })
   }
 }
 
-fn reject(file: cli.FileOrDash, rejection: schedule.Rejection) -> u8 {
-  io.print_error(report.rejection_message(name_of(file), rejection))
+fn reject(source: Source, rejection: schedule.Rejection) -> u8 {
+  proved require rejection is not :at_line(line, _) or line.start <= source.bytes.size
+
+  io.print_error(report.rejection_message(source, rejection))
   1
 }
 

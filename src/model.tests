@@ -13,9 +13,9 @@ import ./schedule
 fn expect_agreement(model: Model) {
   source = model.lines.join(each("\n", "\r\n"))
   if model.fault is some(fault) {
-    expect schedule.run(source) fails :at_line(number, line, message)
-      and number == fault.line_number
-      and line == model.lines[number - 1]
+    expect schedule.run(source) fails :at_line(line, message)
+      and line.number == fault.line_number
+      and line.text_in(source) == model.lines[line.number - 1].bytes
       and fault.reasons.any(reason => message.contains(reason))
   } else if model.rows.size < 2 {
     expect schedule.run(source) fails :no_steps

@@ -7,6 +7,9 @@ import ./schedule { Line, Rejection }
 import ./show
 import ./strays { Times }
 
+// The schedule that a message is about.
+pub data Source { name: Text, bytes: [u8] }
+
 const use_timed = "if the controller takes a time for each ramp, use `--timed`"
 
 // Each row is the moment when its step ends.
@@ -94,12 +97,13 @@ pub fn program_table(program: Program) -> Text {
   unicode.format_table(rows, [:right; 5])
 }
 
-pub fn rejection_message(file_name: Str, rejection: Rejection) -> Text {
+pub fn rejection_message(source: Source, rejection: Rejection) -> Text {
+  proved require rejection is not :at_line(line, _) or line.start <= source.bytes.size
   claim never panics
 
   match rejection {
-    :at_line(number, line, message) => at_line(file_name, number, line, message)
-    :no_steps => harmless("{file_name}: the schedule has no `ramp`, `hold` or `cool` step")
+    :at_line(line, message) => at_line(source, line, message)
+    :no_steps => harmless("{source.name}: the schedule has no `ramp`, `hold` or `cool` step")
   }
 }
 
@@ -114,18 +118,18 @@ pub fn misfit_message(misfit: Misfit) -> Text {
   }
 }
 
-pub fn step_warning(file_name: Str, line: Line, times: Times, is_timed: Bool) -> Text {
+pub fn step_warning(source: Source, line: Line, times: Times, is_timed: Bool) -> Text {
+  proved require line.start <= source.bytes.size
   claim never panics
 
   advice = if is_timed { "" } else { "; {use_timed}" }
-  message = "warning: this step takes {both_times(times)}{advice}"
-  at_line(file_name, line.number, line.text.utf8_lossy(), message)
+  at_line(source, line, "warning: this step takes {both_times(times)}{advice}")
 }
 
-pub fn firing_warning(file_name: Str, times: Times) -> Text {
+pub fn firing_warning(source: Source, times: Times) -> Text {
   claim never panics
 
-  harmless("{file_name}: warning: the whole firing takes {both_times(times)}")
+  harmless("{source.name}: warning: the whole firing takes {both_times(times)}")
 }
 
 fn both_times(times: Times) -> Text {
@@ -133,8 +137,11 @@ fn both_times(times: Times) -> Text {
     + "but {show.hours_and_minutes(times.printed)} on the controller"
 }
 
-fn at_line(file_name: Str, number: Int, line: Str, message: Str) -> Text {
-  harmless("{file_name}:{number}: {message}") + "\n" + harmless("  {number} | {line}")
+fn at_line(source: Source, line: Line, message: Str) -> Text {
+  proved require line.start <= source.bytes.size
+
+  quoted = "  {line.number} | {line.text_in(source.bytes).utf8_lossy()}"
+  harmless("{source.name}:{line.number}: {message}") + "\n" + harmless(quoted)
 }
 
 // Schedules come from other people, so nothing that's quoted from one may act on the terminal.

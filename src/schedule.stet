@@ -9,18 +9,22 @@ import ./words { Mistake }
 
 const default_start_celsius: units.Number = 20
 
-pub type Rejection = at_line(number: Int, line: Text, message: Text) | no_steps
+// `start` is where it begins in the source. It doesn't hold its text, since a Rejection can't
+// borrow that, and a copy for every step would slow a long schedule down.
+pub data Line { number: Int, start: Size }
 
-pub data Line { number: Int, text: [u8] }
+pub fn Line.text_in(self, source: [u8]) -> [u8] {
+  proved require @start <= source.size
+
+  source[@start..].cut('\n').0.trim()
+}
+
+pub type Rejection = at_line(Line, message: Text) | no_steps
 
 // An accepted schedule's curve, and the line that each of its steps was written on.
 pub type Schedule { pub readonly curve: Curve, pub readonly step_lines: List<Line> }
   claim @step_lines.size == @curve.steps.size
   claim @curve.kiln.heating.ticks_per_hour > 0
-
-pub fn Line.rejection(self, message: Str) -> Rejection {
-  :at_line(@number, @text.utf8_lossy(), message)
-}
 
 pub fn run(source: [u8]) -> Schedule fails Rejection {
   claim never panics
@@ -44,7 +48,7 @@ pub fn run(source: [u8]) -> Schedule fails Rejection {
   claim if succeeds { is_curve_of(result.curve, statements_read()) }
 
   // Each step's line is the one that it was read from, and they're in order.
-  claim if succeeds { are_lines_of(result.step_lines, result.curve.steps, lines) }
+  claim if succeeds { are_lines_of(result.step_lines, result.curve.steps, source) }
 
   // Reading stops at the first line that's at fault, so nothing above a rejected line is.
   claim before read_line(_, _) { read_line never failed and is_valid(statements_read()) }
@@ -53,8 +57,9 @@ pub fn run(source: [u8]) -> Schedule fails Rejection {
   }
 
   // A schedule is only rejected for a reason, and the line that's named is the one with the fault.
-  claim if fails :at_line(number, _, _) {
-    number == read_line.calls.size
+  claim if fails :at_line(line, _) {
+    line.number == read_line.calls.size
+      and is_line_of(line, source)
       and (read_line failed _
         or not is_valid(statements_read())
         or Curve.add failed firing.TooLong(_))
@@ -67,19 +72,25 @@ pub fn run(source: [u8]) -> Schedule fails Rejection {
       and meaning.steps(statements_read()).is_empty()
   }
 
-  var interpreter = Interpreter {}, step_lines = List<Line>(), number = 0
-  for raw in (source.strip_prefix("\u{feff}") else source).split('\n') {
+  body = source.strip_prefix("\u{feff}") else source
+  var interpreter = Interpreter {}, step_lines = List<Line>()
+  var number = 0, start = source.size - body.size
+  for raw in body.split('\n') {
     invariant number == read_line.calls.size and 0 <= number <= lines.size
     invariant _rest.remaining() == lines[number..]
+    invariant number == lines.size
+      or (0 <= start <= source.size and source[start..].parts('\n') == lines[number..])
     invariant read_line never failed
     invariant is_valid(statements_read())
     invariant interpreter.has_applied(statements_read())
     invariant step_lines.size == interpreter.step_count()
-    invariant are_lines_of(step_lines, meaning.steps(statements_read()), lines)
+    invariant are_lines_of(step_lines, meaning.steps(statements_read()), source)
 
     number += 1
-    line = Line { number, text: raw.trim() }
-    interpreter.run_line(line.text) catch problem {
+    line = Line { number, start }
+    proof first_line(source, start)
+    start += raw.size + 1
+    interpreter.run_line(raw.trim()) catch problem {
       message = match problem {
         Mistake(it) => it.message
         Refusal(it) => it.message()
@@ -88,7 +99,7 @@ pub fn run(source: [u8]) -> Schedule fails Rejection {
         firing.TooLong(_) => "the firing would last too long to work out"
       }
 
-      fail line.rejection(message)
+      fail Rejection.at_line(line, message)
     }
 
     if interpreter.step_count() > step_lines.size { step_lines.push(line) }
@@ -104,15 +115,31 @@ spec fn statements_read() -> [Statement] {
   read_line.calls.filter_map(call => call.result else none)
 }
 
-spec fn are_lines_of(step_lines: [Line], steps: [Step], lines: [[u8]]) -> Bool {
+spec fn are_lines_of(step_lines: [Line], steps: [Step], source: [u8]) -> Bool {
   step_lines.size == steps.size and every i, line in step_lines {
     (if i == 0 { 0 } else { step_lines[i - 1].number }) < line.number
-      and lines.get(line.number - 1) is some(raw)
-      and line.text == raw.trim()
+      and is_line_of(line, source)
       and read_line.calls.get(line.number - 1) is some(call)
       and call.result is some(some(:step(step)))
       and step == steps[i]
   }
+}
+
+// Its text is that of the line that has its number.
+spec fn is_line_of(line: Line, source: [u8]) -> Bool {
+  line.start <= source.size
+    and meaning.lines_of(source).get(line.number - 1) is some(raw)
+    and line.text_in(source) == raw.trim()
+}
+
+// Of the lines from `start` on, the first ends at an LF, and the others begin just after that.
+proof fn first_line(source: [u8], start: Size) {
+  require start <= source.size
+
+  spec lines = source[start..].parts('\n')
+  spec next = start + lines[0].size + 1
+  claim lines.size > 0 and lines[0] == source[start..].cut('\n').0
+  claim lines.size == 1 or (next <= source.size and source[next..].parts('\n') == lines[1..])
 }
 
 fn read_line(line: [u8], names: expression.Names) -> Statement? {

@@ -7,8 +7,8 @@ const limits = fixtures.limits.replace("200C/h", "360F/h")
 // Returns the curve's points in Celsius, or else the rejection.
 fn outcome(source: [u8]) -> Text {
   accepted = run(source) catch rejection {
-    :at_line(number, _, message) = rejection else return "no steps"
-    return "{number}: {message}"
+    :at_line(line, message) = rejection else return "no steps"
+    return "{line.number}: {message}"
   }
 
   accepted.curve.points
@@ -29,8 +29,13 @@ test "a schedule with names and both scales becomes a curve" {
 
 test "each step keeps its line, counting those that aren't steps" {
   source = limits + "start at 30C\n\n  hold for 0h # wait\r\nlet a = 1h\n# Again.\nhold for a\n"
-  expect run(source).step_lines.map(line => line.rejection("why"))
-    == [Rejection.at_line(6, "hold for 0h # wait", "why"), :at_line(9, "hold for a", "why")]
+  expect run(source).step_lines.map(line => "{line.number} {line.text_in(source).utf8_lossy()}")
+    == ["6 hold for 0h # wait", "9 hold for a"]
+}
+
+test "a rejected line can be quoted, after a byte-order mark or with no line break" {
+  (source, text) = each(("\u{feff} one\r\ntwo", "one"), ("\u{feff}#\r\n\n\ttwo", "two"))
+  expect run(source) fails :at_line(line, _) and line.text_in(source) == text.bytes
 }
 
 test "a schedule may choose its start" {
