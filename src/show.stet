@@ -21,12 +21,15 @@ spec fn written_tenths(tenths: Int) -> [u8] {
     + zero_padded(size % 10, 1)
 }
 
+// It's made of two halves, since an Int's `pow` overflows past 10^18, and an i128 has no `pow`.
+fn power_of_ten(places: Places) -> i128 { i128(10.pow(places / 2)) * 10.pow(places - places / 2) }
+
 // Returns `ticks / divisor` as a number of degrees, with exactly this many decimal places.
 fn degrees(ticks: i128, divisor: Int, scale: Scale, places: Places) -> Text {
   require divisor > 0
 
   // The whole degrees are kept apart, since even an i128 can't hold them with all of the places.
-  one = i128(10.pow(places / 2)) * 10.pow(places - places / 2)
+  one = power_of_ten(places)
   degree = i128(divisor) * scale.ticks_per_degree
   rounded = one.mul_div(ticks.abs() % degree, degree, :half_up) else never
   (carry, fraction) = if rounded == one { (1, i128(0)) } else { (0, rounded) }
@@ -66,20 +69,38 @@ fn Amount.in_both_scales(self, places: Places) -> Text {
   "{@in_scale(:celsius, places)} ({@in_scale(:fahrenheit, places)})"
 }
 
-// As many decimal places as it takes for the two to look different, so that a message never says
-// that 1300°C is above 1300°C.
-fn places_between(a: Amount, b: Amount) -> Places {
-  var places: Places = 1
+// The fewest decimal places, from `least` up, at which the two look different in all these scales.
+fn places_to_tell_apart(a: Amount, b: Amount, scales: [Scale], least: Places = 1) -> Places {
+  var places = least
   while places < most_places
-      and Scale.all.any(scale => a.in_scale(scale, places) == b.in_scale(scale, places)) {
+      and scales.any(scale => a.in_scale(scale, places) == b.in_scale(scale, places)) {
     places += 1
   }
 
   places
 }
 
+// However slow a rate is, it only looks like zero if it is.
+fn places_to_tell_from_zero(slope: Slope) -> Places {
+  zero = Slope { ..slope, ticks: 0 }
+  if slope == zero { 1 } else { places_to_tell_apart(:rate(slope), :rate(zero), Scale.all) }
+}
+
+// Nor does a rate that's under half a degree an hour in this scale look like a half.
+fn places_to_tell_from_half(slope: Slope, scale: Scale) -> Places {
+  least = places_to_tell_from_zero(slope)
+  half = Slope { ticks: scale.ticks_per_degree, microseconds: 2 * units.microseconds_per_hour }
+  is_under = i128(slope.ticks) * half.microseconds < i128(half.ticks) * slope.microseconds
+  if is_under {
+    places_to_tell_apart(:rate(slope), :rate(half), [scale], least)
+  } else {
+    least
+  }
+}
+
+// They look different, so that a message never says that 1300°C is above 1300°C.
 fn told_apart(a: Amount, b: Amount) -> (Text, Text) {
-  places = places_between(a, b)
+  places = places_to_tell_apart(a, b, Scale.all)
   (a.in_both_scales(places), b.in_both_scales(places))
 }
 
@@ -89,26 +110,14 @@ pub fn temperatures(a: Temperature, b: Temperature) -> (Text, Text) {
 
 pub fn rates(a: Slope, b: Slope) -> (Text, Text) { told_apart(:rate(a), :rate(b)) }
 
-// As in "100°C/h (180°F/h)". However slow a rate is, it only looks like zero if it is.
-pub fn rate(slope: Slope) -> Text { Amount.rate(slope).in_both_scales(places_for(slope)) }
-
-fn places_for(slope: Slope) -> Places {
-  level = Slope { ..slope, ticks: 0 }
-  if slope == level { 1 } else { places_between(:rate(slope), :rate(level)) }
+// As in "100°C/h (180°F/h)".
+pub fn rate(slope: Slope) -> Text {
+  Amount.rate(slope).in_both_scales(places_to_tell_from_zero(slope))
 }
 
-// The same, but a rate that's under half a degree an hour in this scale never looks like a half.
+// The same, for a rate that comes to 0 in whole degrees of this scale.
 pub fn slow_rate(slope: Slope, scale: Scale) -> Text {
-  half = Slope { ticks: scale.ticks_per_degree, microseconds: 2 * units.microseconds_per_hour }
-  is_under = i128(slope.ticks) * half.microseconds < i128(half.ticks) * slope.microseconds
-  var places = places_for(slope)
-  while is_under
-      and places < most_places
-      and Amount.rate(slope).in_scale(scale, places) == Amount.rate(half).in_scale(scale, places) {
-    places += 1
-  }
-
-  Amount.rate(slope).in_both_scales(places)
+  Amount.rate(slope).in_both_scales(places_to_tell_from_half(slope, scale))
 }
 
 // Hours, minutes and seconds, to the nearest second, as in "26:05:00".
