@@ -68,14 +68,6 @@ spec fn exact_answer(left: Int, operator: Operator, right: Int) -> Int {
   if operator is :plus { left + right } else { left - right }
 }
 
-// Where a temperature ends up, in ticks, if the sum is of one and a difference to move it by.
-spec fn moved_temperature(left: Value, operator: Operator, right: Value) -> Int? {
-  match (left, operator, right) {
-    (:temperature(from), _, :difference(by)) => exact_answer(from.ticks, operator, by.ticks)
-    else => none
-  }
-}
-
 spec fn are_alike(left: Value, right: Value) -> Bool {
   (left, right) is (:difference(_), :difference(_)) | (:rate(_), :rate(_)) | (:time(_), :time(_))
 }
@@ -84,16 +76,14 @@ pub fn combine(left: Value, operator: Operator, right: Value) -> Value fails Mis
   // A temperature can't be added to anything, so a `delta` that's left out after `+` always shows.
   claim if operator is :plus and right is :temperature(_) { fails Mismatch }
 
-  // Subtracting two temperatures gives their difference, and adding them is an error.
-  claim if left is :temperature(a) and right is :temperature(b) {
-    match operator {
-      :minus => succeeds and result is :difference(gap) and gap.ticks == a.ticks - b.ticks
-      :plus => fails Mismatch
-    }
+  // Subtracting two temperatures gives their difference.
+  claim if (left, operator, right) is (:temperature(a), :minus, :temperature(b)) {
+    succeeds and result is :difference(gap) and gap.ticks == a.ticks - b.ticks
   }
 
   // A temperature plus or minus a difference is a temperature, unless no such temperature exists.
-  claim if moved_temperature(left, operator, right) is some(ticks) {
+  claim if (left, right) is (:temperature(from), :difference(by)) {
+    ticks = exact_answer(from.ticks, operator, by.ticks)
     if ticks < 0 {
       fails OutOfRange.below_absolute_zero
     } else if units.fits(ticks) {
@@ -113,15 +103,10 @@ pub fn combine(left: Value, operator: Operator, right: Value) -> Value fails Mis
   }
 
   // Every other sum is an error.
-  claim (left, right) is (:temperature(_), :temperature(_))
-    or moved_temperature(left, operator, right) is not none
+  claim (left, operator, right) is (:temperature(_), :minus, :temperature(_))
+    or (left, right) is (:temperature(_), :difference(_))
     or are_alike(left, right)
     or fails Mismatch
-
-  // No sum gives a temperature unless it begins with one, and has a difference to move it by.
-  claim if succeeds and result is :temperature(_) {
-    left is :temperature(_) and right is :difference(_)
-  }
 
   // Nothing is rounded.
   claim if succeeds {
