@@ -2,7 +2,8 @@
 import ./controller { Program }
 import ./curve_time
 import ./firing { Curve }
-import ./rounding { are_strays_for, is_far, straying }
+import ./rounding
+import ./warning_rules { are_strays_for, is_far, straying }
 
 // How long something takes in the schedule and on the controller, each to the nearest minute.
 pub data Times { written: i128, printed: i128 } where written >= 0, printed >= 0
@@ -67,7 +68,7 @@ fn among_steps(curve: Curve, program: Program) -> List<Stray> {
       printed: program.travel_time(index).nearest_minute(),
     }
 
-    prove times.written == rounding.written_minutes(curve, segment.step)
+    prove times.written == warning_rules.written_minutes(curve, segment.step)
     if times.are_far() { strays.push(:step(segment.step, times)) }
   }
 
