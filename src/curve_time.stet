@@ -13,7 +13,7 @@ const femtoseconds_per_hour = 3_600_000_000 * femtoseconds_per_microsecond
 pub fn minutes_for(curve: Curve, from: Size, to: Size) -> Int {
   proved require from <= to <= curve.steps.size
   claim never panics
-  claim rounding.is_nearest_minute(result, curve, from, to)
+  claim rounding.is_nearest_minute_on_curve(result, curve, from, to)
 
   var total = Total.new()
   for step in from..to {

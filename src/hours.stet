@@ -37,7 +37,7 @@ pub spec fn femtoseconds_in(terms: [Hours]) -> Int {
 }
 
 // It's the nearest minute to their sum, give or take a femtosecond for each term.
-pub spec fn is_nearest_minute(minutes: Int, terms: [Hours]) -> Bool {
+pub spec fn is_nearest_minute_to_sum(minutes: Int, terms: [Hours]) -> Bool {
   error = minutes * 60_000_000_000_000_000 - femtoseconds_in(terms)
   minutes >= 0 and -30_000_000_000_000_000 < error <= 30_000_000_000_000_000 + terms.size
 }
@@ -56,7 +56,7 @@ pub fn Total.add(edit self, term: Hours) {
 // A half goes upward.
 pub fn Total.nearest_minute(edit self) -> i128 {
   claim never panics
-  claim @terms == old @terms and is_nearest_minute(result, @terms)
+  claim @terms == old @terms and is_nearest_minute_to_sum(result, @terms)
 
   low = minutes_in(@femtoseconds)
   high = minutes_in(@femtoseconds + @terms.size)

@@ -112,7 +112,7 @@ pub spec fn microseconds_for(curve: Curve, from: Int, to: Int) -> Int {
 }
 
 // It's the nearest minute to that, give or take a microsecond for each step.
-pub spec fn is_nearest_minute(minutes: Int, curve: Curve, from: Int, to: Int) -> Bool {
+pub spec fn is_nearest_minute_on_curve(minutes: Int, curve: Curve, from: Int, to: Int) -> Bool {
   error = minutes * 60_000_000 - microseconds_for(curve, from, to)
   minutes >= 0 and -30_000_000 - (to - from) <= error <= 30_000_000 + (to - from)
 }
@@ -136,7 +136,7 @@ pub spec fn is_pace_for(pace: Pace, curve: Curve, step: Int, controller: Control
       ticks = (if to > from { to - from } else { from - to }) * degree(scale)
       controller.is_timed
         and minutes * 60_000_000 >= microseconds_for(curve, step, step + 1) - 30_000_001
-        and (is_nearest_minute(minutes, curve, step, step + 1)
+        and (is_nearest_minute_on_curve(minutes, curve, step, step + 1)
           or ticks * 60 > limit.ticks_per_hour * (minutes - 1))
     }
   }
@@ -165,11 +165,11 @@ pub spec fn is_segment_for(
     and stays(curve, step + 1, end, scale)
     and if segment.target != degree_at(curve, step, scale) {
       is_pace_for(segment.pace, curve, step, controller)
-        and is_nearest_minute(segment.hold, curve, step + 1, end)
+        and is_nearest_minute_on_curve(segment.hold, curve, step + 1, end)
     } else {
       step == 0
         and is_opening_pace(segment.pace, curve.kiln, controller)
-        and is_nearest_minute(segment.hold, curve, 0, end)
+        and is_nearest_minute_on_curve(segment.hold, curve, 0, end)
         and segment.hold > 0
     }
 }
@@ -188,7 +188,7 @@ pub spec fn are_segments_for(
 ) -> Bool {
   first = step_of(segments, 0, end)
   stays(curve, 0, first, controller.scale)
-    and is_nearest_minute(0, curve, 0, first)
+    and is_nearest_minute_on_curve(0, curve, 0, first)
     and every i, segment in segments {
       is_segment_for(segment, step_of(segments, i + 1, end), curve, controller)
     }

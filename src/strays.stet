@@ -31,7 +31,7 @@ pub fn find(curve: Curve, program: Program) -> List<Stray> {
     any Program.elapsed returned ends {
       any curve_time.minutes_for returned whole {
         printed = ends.last() else 0
-        rounding.is_nearest_minute(whole, curve, 0, curve.steps.size)
+        rounding.is_nearest_minute_on_curve(whole, curve, 0, curve.steps.size)
           and if is_far(printed, whole) {
             result is [:firing(times)] and times.written == whole and times.printed == printed
           } else {
