@@ -81,6 +81,7 @@ pub fn run(source: [u8]) -> Schedule fails Rejection {
     invariant number == lines.size
       or (0 <= start <= source.size and source[start..].parts('\n') == lines[number..])
     invariant read_line never failed
+    invariant Curve.add never failed
     invariant is_valid(statements_read())
     invariant interpreter.has_applied(statements_read())
     invariant step_lines.size == interpreter.step_count()
