@@ -30,7 +30,7 @@ test "a step that's given a time shows that time and its rate" with scenarios {
     15:45:00   500.0   932.0  cool in 7:00:00 at 71.4°C/h (128.6°F/h)
 
     """
-  expect run_kiln("-", limits + bisque) == printed(table)
+  expect run_kiln("-", bisque) == printed(table)
 }
 
 test "times may have names and sums, and be mixed with rates in either scale" with scenarios {

@@ -79,7 +79,7 @@ test "a program has the rate that a step's time calls for" with scenarios {
           3    71   500  0:00    15:46
 
     """
-  expect run_kiln("--controller C -", limits + bisque) == printed(table)
+  expect run_kiln("--controller C -", bisque) == printed(table)
 }
 
 test "a step that's given a time and goes nowhere is a hold in a program" with scenarios {

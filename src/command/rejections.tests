@@ -4,6 +4,8 @@ import ../fixtures { limits, use_timed }
 import ./schedules { anneal, glaze, too_hot }
 import ./tool { rejected, run_kiln }
 
+const mistake: Str = embed "../../examples/mistake.kiln"
+
 const slab = """
   kiln top 1000C
   kiln heating 300C/h
@@ -14,6 +16,13 @@ const slab = """
   cool to 20C at 5C/h
 
   """
+
+test "the example of a mistake is rejected at its line" with scenarios {
+  message = "mistake.kiln:5: can't cool from 760°C (1400°F) to a hotter target, 800°C (1472°F); "
+    + "use `ramp` to go up\n"
+    + "  5 | cool to 800C at 100C/h\n"
+  expect run_kiln("mistake.kiln", mistake) == rejected(message)
+}
 
 test "a fault in the last line leaves standard output empty" with scenarios {
   message = """

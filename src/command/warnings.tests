@@ -4,6 +4,8 @@ import ../fixtures { limits, use_timed }
 import ./schedules { anneal }
 import ./tool { printed, run_kiln }
 
+const log: Str = embed "../../examples/log.kiln"
+
 // From 20°C, by one degree in 20 seconds at each step.
 fn short_steps(count: Size) -> Text {
   limits + List.filled_by(count, i => "ramp to {21 + i}C in 20s\n").join("")
@@ -114,7 +116,7 @@ test "short steps that triple a firing get one warning, with no line" with scena
     """
   warning = "log.kiln: warning: the whole firing takes 0:03 in the schedule, "
     + "but 0:10 on the controller\n"
-  expect run_kiln("--controller C --timed log.kiln", short_steps(10)) == printed(table, warning)
+  expect run_kiln("--controller C --timed log.kiln", log) == printed(table, warning)
 
   expect run_kiln("--controller C --timed -", short_steps(580)).stderr
     .ends_with("takes 3:13 in the schedule, but 9:40 on the controller\n")
