@@ -1,13 +1,14 @@
 # kiln
 
-A small language for kiln firing schedules. `kiln FILE` checks a schedule against the kiln's limits,
-and prints its curve as elapsed times and temperatures. Celsius and Fahrenheit can be mixed freely.
-With `--controller`, it prints the program to key into a kiln's controller instead.
+`kiln` is a command for potters. You write a firing schedule in a small language, in Celsius,
+Fahrenheit or both. It checks the schedule against your kiln's limits, and prints the firing curve as
+elapsed times and temperatures. It can also print the program to key into a kiln's controller.
+
+Build it from the top of this project, where all of the examples below are run too:
 
     stet build -o tmp/kiln
-    tmp/kiln examples/glaze.kiln    # or - for standard input
 
-That file holds:
+The file examples/glaze.kiln holds this schedule:
 
     # A cone 6 glaze firing: a recipe in Fahrenheit, for a kiln that's rated in Celsius.
     kiln top 1300C
@@ -25,8 +26,10 @@ That file holds:
     hold for 10min
     cool to 1400F at 150C/h
 
-Each row of its curve is the end of a step, and the temperature goes in a straight line between rows:
+To print its curve, give the file's name, or `-` to read standard input. In the examples, the command
+follows the `$`, and the rest is what it prints.
 
+    $ tmp/kiln examples/glaze.kiln
      Elapsed      °C      °F  After
      0:00:00    20.0    68.0  start
      1:24:27   104.4   220.0  ramp at 60°C/h (108°F/h)
@@ -36,10 +39,13 @@ Each row of its curve is the end of a step, and the temperature goes in a straig
      8:58:30  1222.2  2232.0  hold for 0:10:00
     12:03:23   760.0  1400.0  cool at 150°C/h (270°F/h)
 
-A schedule with a mistake prints no curve. With one more line, that one gives:
+Each row is the end of a step, and the temperature goes in a straight line between rows.
 
-    glaze.kiln:16: can't cool from 760°C (1400°F) to a hotter target, 800°C (1472°F); use `ramp` to go up
-      16 | cool to 800C at 100C/h
+A schedule with a mistake prints no curve. Its first mistake is reported on standard error:
+
+    $ tmp/kiln examples/mistake.kiln
+    examples/mistake.kiln:5: can't cool from 760°C (1400°F) to a hotter target, 800°C (1472°F); use `ramp` to go up
+      5 | cool to 800C at 100C/h
 
 The exit code is 0 for a curve or a program, 1 for a rejected schedule, 2 for a bad command line or a
 file that can't be read, and 3 if the output couldn't be written.
@@ -47,8 +53,9 @@ file that can't be read, and 3 if the output couldn't be written.
 ## A program for a controller
 
 A controller takes numbered segments, in whole degrees of one scale and whole minutes.
-`tmp/kiln --controller F examples/glaze.kiln` prints them:
+`--controller` prints them in place of the curve:
 
+    $ tmp/kiln --controller F examples/glaze.kiln
     Segment  °F/h    °F  Hold  Elapsed
           1   108   220  0:30     1:54
           2   350  2052  0:00     7:09
@@ -62,18 +69,23 @@ A controller takes numbered segments, in whole degrees of one scale and whole mi
 | `--segments N` | Rejects a program that has more than N segments, and says how many it needs. |
 
 Each ramp or cool begins a segment, and the holds that follow it are added together. One that stays
-on the same whole degree counts as a hold, and holds that open the firing make a segment of their
-own. Numbers go to the nearest degree or minute, unless that would break a limit: a top of `2350F` is
-1287 in Celsius, and not 1288. A rate that comes to 0 is rejected, but can be run with `--timed`.
-A step that's given a time is rounded like any other, so `ramp to 600C in 6h` runs at 97°C/h and
-takes 5:59, unless the program is `--timed`. `Elapsed` is when each hold ends, if the kiln begins at
-the schedule's start. NOTES.md has the rules in full.
+on the same whole degree counts as a hold for as long as it takes, and holds that open the firing
+make a segment of their own. `Elapsed` is when each hold ends, if the kiln begins at the schedule's
+start.
+
+Numbers go to the nearest degree or minute, unless that would break a limit: a top of `2350F` is 1287
+in Celsius, and not 1288. A rate that comes to 0 is rejected, but can be run with `--timed`. A step
+that's given a time is rounded like any other, so from 20°C, `ramp to 600C in 6h` runs at 97°C/h and
+takes 5:59, unless the program is `--timed`. NOTES.md has the finer points.
 
 ### Warnings
 
 Whole numbers can change a step's time greatly. From 516°C, `cool to 466C in 100h` runs at 1°C/h:
 
-    anneal.kiln:5: warning: this step takes 100:00 in the schedule, but 50:00 on the controller; if the controller takes a time for each ramp, use `--timed`
+    $ tmp/kiln --controller C examples/anneal.kiln
+    Segment  °C/h   °C  Hold  Elapsed
+          1     1  466  0:00    50:00
+    examples/anneal.kiln:5: warning: this step takes 100:00 in the schedule, but 50:00 on the controller; if the controller takes a time for each ramp, use `--timed`
       5 | cool to 466C in 100h
 
 With both times taken to the nearest minute, the controller's is *far* from the schedule's if they
@@ -86,9 +98,21 @@ Smaller changes get no warning, so a step of 50 hours can run in 45 without one.
 
 `--timed` keeps a step's time only to the nearest minute. It can't keep a time that's under a minute,
 or one in which the kiln couldn't get from one whole degree to the other, and those changes add up.
-Going from 20°C to 600°C by one degree `in 20s` at each step gives:
+This schedule goes from 20°C to 30°C by one degree `in 20s` at each step:
 
-    log.kiln: warning: the whole firing takes 3:13 in the schedule, but 9:40 on the controller
+    $ tmp/kiln --controller C --timed examples/log.kiln
+    Segment  Ramp  °C  Hold  Elapsed
+          1  0:01  21  0:00     0:01
+          2  0:01  22  0:00     0:02
+          3  0:01  23  0:00     0:03
+          4  0:01  24  0:00     0:04
+          5  0:01  25  0:00     0:05
+          6  0:01  26  0:00     0:06
+          7  0:01  27  0:00     0:07
+          8  0:01  28  0:00     0:08
+          9  0:01  29  0:00     0:09
+         10  0:01  30  0:00     0:10
+    examples/log.kiln: warning: the whole firing takes 0:03 in the schedule, but 0:10 on the controller
 
 Warnings go to standard error, after the table, in the order of their lines, and the exit code is
 still 0. A curve or a rejection never comes with one.
@@ -111,7 +135,7 @@ There's one statement on each line, and `#` begins a comment.
 | `cool to TEMPERATURE in TIME` | Cools steadily, and gets there after exactly that time. |
 
 All three limits come first, once each, then `start` if there is one, and then at least one step.
-A `let` can go anywhere.
+A `let` can go anywhere. A ramp can't go to a colder target, and a cool can't go to a hotter one.
 
 A schedule doesn't mark its end, so a file that's cut short may be accepted with no warning. Its later
 steps are then lost, and a cut can change the last step too: `in 2h 45min` that's cut to `in 2h` is
@@ -119,9 +143,17 @@ steeper, though it still has to keep to the limits.
 
 A ramp or a cool has either a rate or a time, and the time has to be above zero. The rate is then the
 distance divided by the time, and has to keep to the kiln's limit like any other. If the target is
-the present temperature, the kiln stays there for that time. From 20°C, `ramp to 600C in 6h` gives:
+the present temperature, the kiln stays there for that time. This firing is written with times:
 
-    6:00:00  600.0  1112.0  ramp in 6:00:00 at 96.7°C/h (174°F/h)
+    $ tmp/kiln examples/bisque.kiln
+     Elapsed      °C      °F  After
+     0:00:00    20.0    68.0  start
+     6:00:00   600.0  1112.0  ramp in 6:00:00 at 96.7°C/h (174°F/h)
+     8:30:00  1000.0  1832.0  ramp in 2:30:00 at 160°C/h (288°F/h)
+     8:45:00  1000.0  1832.0  hold for 0:15:00
+    15:45:00   500.0   932.0  cool in 7:00:00 at 71.4°C/h (128.6°F/h)
+
+There are four kinds of value:
 
 | Kind of value | Examples |
 |-|-|
