@@ -177,10 +177,23 @@ limit of `1300C`. The table is rounded to a second and a tenth of a degree.
 
 ## What's proved and what's tested
 
-The proofs begin after a line's words have been read, and end at the cells of the table. So in these
-rules, "the schedule" is what was read, and reading it correctly is only tested.
+A rule that's *proved* has been checked by the compiler for every possible schedule. One that's only
+*tested* has been tried on many schedules, but not on all of them.
 
-Proved for every curve:
+It's proved that, once your schedule has been read, its curve has every step in order, and that
+neither the curve nor a controller's program goes hotter or faster than the limits that you gave. A
+schedule that breaks one of those limits is always rejected.
+
+It's only tested that your words are read as you meant them, and that messages are worded correctly.
+The curve's table is rounded, and a controller's whole numbers can change how long a step takes. So
+compare the table with your recipe, and read any warning, before you fire.
+
+The rest of this part has the details. The proofs begin after a line's words have been read, and end
+at the cells of the table. So in these rules, "the schedule" is what was read.
+
+### What's proved
+
+These hold for every curve:
 
 - **Nothing drops out.** Every line is read, in order, with just the names that were given above it.
   The curve has the schedule's limits, its start (or else 20°C) and all of its steps, in order, and
@@ -200,7 +213,7 @@ Proved for every curve:
   - a start or a step before all three limits are given, or a start after a step
   - a step that makes the firing too long to count
 
-Proved for each value and each sum:
+These hold for each value and each sum:
 
 - **The scales agree.** Temperatures convert by F = 9/5 C + 32, and differences and rates by
   F = 9/5 C. An hour is 60 minutes, and a minute is 60 seconds. Converting only fails for a
@@ -211,7 +224,7 @@ Proved for each value and each sum:
   right kind, and any other is an error. Sums are exact, and an allowed one only fails if it's below
   absolute zero or too large.
 
-Proved for every controller's program:
+These hold for every controller's program:
 
 - **It's safe too.** Run as printed, from the start in whole degrees, it never goes above the top, or
   heats or cools faster than the limits.
@@ -231,7 +244,7 @@ Proved for every controller's program:
   time, which is the nearest minute, give or take a microsecond for each step. Working out `Elapsed`
   is only tested.
 
-Proved for every run:
+These hold for every run:
 
 - **What's printed is that curve, or that program.** One table is written, once the whole schedule
   has been accepted. A curve's has a row for the start and for each step, in order, with the time to
@@ -244,7 +257,9 @@ Proved for every run:
 - **No schedule causes a crash** while it's run, or while its program, its table or its messages are
   made. That doesn't cover running out of memory.
 
-Only tested:
+### What's only tested
+
+No proof covers these, so they rely on tests:
 
 - Reading a line: its characters, keywords, numbers, units, names and comment, and which values it
   adds or subtracts. So it's only tested that a well-written line is accepted and means what it says,
@@ -267,3 +282,14 @@ Their programs and warnings are compared with the model too, through the whole c
 scales, with rates and with times. Every Unicode character is tried in a comment, and between two
 words. Scripts run the built program on 140,000 steps, for a curve, a program and a warning at every
 step, and on parentheses that are 360,000 deep.
+
+## Working on it
+
+`stet test` runs the tests, and `stet prove` proves the claims. .ci/run has the full check.
+
+- src/main.stet is the command. It gets a curve from schedule.stet, a program from controller.stet,
+  the times to warn of from strays.stet, and the text to print from report.stet.
+- meaning.stet, rounding.stet and warning_rules.stet say what the answers have to be, for the claims.
+  They and the slow model in src/model/ are kept apart from the code that they check.
+- A module's tests are beside it. Those of the whole command are in src/command/, with a file for each
+  topic, and the scripts in test/ run the built program.
